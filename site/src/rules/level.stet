@@ -1,0 +1,22 @@
+// A level is a patch of forest floor, with the mills that are on it and the nest to lead them to.
+import ./geometry { Circle, Point }
+import ./mill { Mill }
+import ./terrain { Puddle, Root }
+
+pub data Level {
+  name: Text,
+  advice: Text,
+  mills: List<Mill>,
+  nest: Circle,
+  roots: List<Root> = [],
+  puddles: List<Puddle> = [],
+  // Each drop of scent makes one stroke.
+  drops: Size,
+  // How long the round lasts after the first stroke has begun.
+  seconds: Size,
+  seed: Int,
+  // Strokes that bring the ants home, each as the points that the pointer goes through.
+  hint: List<List<Point>> = [],
+}
+
+pub fn Level.ant_count(self) -> Int { @mills.sum(mill => mill.ants) }
