@@ -18,5 +18,3 @@ pub data Level {
   // Strokes that bring the ants home, each as the points that the pointer goes through.
   hint: List<List<Point>> = [],
 }
-
-pub fn Level.ant_count(self) -> Int { @mills.sum(mill => mill.ants) }

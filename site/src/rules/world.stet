@@ -28,7 +28,8 @@ pub type World {
   claim every ant in @marching { @terrain.is_open(ant.place()) }
 
 pub fn World.new(level: Level) -> World {
-  claim result.starting == level.ant_count() and result.home == 0 and result.nest == level.nest
+  claim result.starting == level.mills.sum(mill => mill.ants)
+  claim result.home == 0 and result.nest == level.nest
 
   terrain = Terrain(level.roots, level.puddles)
   var scent = Scent()
@@ -38,9 +39,16 @@ pub fn World.new(level: Level) -> World {
 }
 
 fn muster(level: Level, terrain: Terrain) -> List<Ant> {
+  claim result.size == level.mills.sum(mill => mill.ants)
+  claim every ant in result { terrain.is_open(ant.place()) }
+
   var rng = random.new(level.seed), ants = List<Ant>()
-  for mill in level.mills {
+  for done, mill in level.mills {
+    invariant ants.size == level.mills[..done].sum(earlier => earlier.ants)
+
     for index in 0..mill.ants {
+      invariant ants.size == level.mills[..done].sum(earlier => earlier.ants) + index
+
       ant = mill.ant(index, ants.size, edit rng)
       if not terrain.is_open(ant.place()) { panic("a mill in {level.name} is on an obstacle") }
       ants.push(ant)

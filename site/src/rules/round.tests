@@ -1,0 +1,48 @@
+import ./fixtures { clearing }
+import ./geometry { point }
+
+fn Round.play_out(edit self) {
+  while not @is_over() { @advance() }
+}
+
+test "a stroke runs dry after 200 units, however far the pointer goes" {
+  var round = Round(clearing())
+  round.draw_stroke([point(100, 100), point(900, 100), point(900, 600)])
+  expect round.dabs.size == 26 and round.dabs.last()?.place == point(300, 100)
+  expect round.dabs_left() == 0 and round.drops_left() == 1
+}
+
+test "a stroke with no drop to pay for it lays nothing, and doesn't lengthen the one before" {
+  var round = Round(clearing())
+  for y in [100, 120, 124] { round.draw_stroke([point(100, y), point(140, y)]) }
+  expect round.drops_left() == 0 and round.dabs.size == 12
+}
+
+test "a stroke stops at the edge of the field" {
+  var round = Round(clearing())
+  round.draw_stroke([point(20, 100), point(-500, 100)])
+  expect round.dabs.map(dab => dab.place.x) == [20, 12, 4]
+}
+
+test "the clock starts at the first stroke" {
+  var round = Round(clearing())
+  for _ in 0..100 { round.advance() }
+  expect round.ticks_left() == 900
+  round.draw_stroke([point(700, 600), point(750, 600)])
+  round.play_out()
+  expect round.tick == 1000 and round.world.home == 0
+  expect not round.begin_stroke(point(100, 100))
+}
+
+test "the round ends early once every ant is home" {
+  var round = Round(clearing())
+  round.draw_stroke([point(300, 310), point(500, 310)])
+  round.play_out()
+  expect round.world.home == 200 and round.ticks_left() > 0
+}
+
+test "a round that nobody plays doesn't go on for ever" {
+  var round = Round(clearing())
+  round.play_out()
+  expect round.tick == longest_wait and not round.has_begun()
+}
