@@ -1,5 +1,5 @@
 import ./geometry { circle }
-import ./terrain { Root }
+import ./shape { shape }
 
 fn ant_at(x: Int, y: Int, heading: Heading) -> Ant {
   Ant { id: 0, x: x * grains, y: y * grains, heading, lane: 0, seed: 12_345 }
@@ -30,8 +30,7 @@ test "an ant follows a trail that bends away" (slope: i8) {
 }
 
 test "an ant turns along a root in its way, though there's scent beyond it" {
-  terrain =
-    Terrain([Root { knots: [circle(200, 100, 7), circle(200, 300, 7), circle(200, 500, 7)] }], [])
+  terrain = Terrain([shape([(200, 100, 7), (200, 300, 7), (200, 500, 7)])], [])
   var scent = Scent()
   scent.spread(circle(220, 300, 12), 60_000)
   end = walked(ant_at(150, 300, 0), 60, terrain, scent).place()

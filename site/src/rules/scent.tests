@@ -1,5 +1,5 @@
 import ./geometry { circle, point }
-import ./terrain { Puddle }
+import ./shape { shape }
 
 test "a spot of scent is strongest in its middle, and stops at its rim" {
   var scent = Scent()
@@ -9,7 +9,7 @@ test "a spot of scent is strongest in its middle, and stops at its rim" {
 }
 
 test "scent halves in about five seconds on dry ground, and far sooner beside a puddle" {
-  terrain = Terrain([], [Puddle { pools: [circle(300, 300, 40)] }])
+  terrain = Terrain([], [shape([(290, 300, 40), (310, 300, 40)])])
   (dry, damp, water) = (point(102, 102), point(302, 354), point(302, 302))
   var scent = Scent()
   for center in [dry, damp, water] { scent.spread(Circle { center, radius: 4 }, 40_000) }
