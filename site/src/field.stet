@@ -1,0 +1,50 @@
+// The field on the page: a canvas of scenery, under one that's redrawn at every frame.
+import browser
+
+import ./draw/ants
+import ./draw/camera { camera_for, sharpen }
+import ./draw/haze { Haze }
+import ./draw/scenery
+import ./game
+
+pub view Field() {
+  <div class="field">
+    <canvas
+      aria-hidden="true"
+      key={game.round.level.name}
+      on.mount={paint_scenery(element)}
+    ></canvas>
+    <canvas
+      id="ants"
+      role="img"
+      aria-label="The forest floor"
+      on.mount={await animate(element)}
+    ></canvas>
+  </div>
+}
+
+// An observer is told of the first size too, so this paints at once and after each resize.
+fn paint_scenery(canvas: HTMLCanvasElement) {
+  pen = canvas.get_context("2d") else return
+  ResizeObserver(_ => {
+    sharpen(canvas)
+    camera_for(canvas).aim(pen)
+    scenery.draw(pen, game.round.level)
+  }).observe(canvas)
+}
+
+fn animate(canvas: HTMLCanvasElement) {
+  pen = canvas.get_context("2d") else return
+  haze = Haze() else return
+  ResizeObserver(_ => sharpen(canvas)).observe(canvas)
+
+  var last_frame = await Window.next_frame()
+  loop {
+    now = await Window.next_frame()
+    game.pass_time(now - last_frame)
+    last_frame = now
+    camera_for(canvas).aim(pen)
+    haze.draw(pen, game.round.world.scent)
+    ants.draw(pen, game.round.world.marching, F64(game.round.tick) + game.spare_ticks)
+  }
+}
