@@ -1,7 +1,7 @@
 // The field on the page: a canvas of scenery, under one that's redrawn at every frame.
 import browser
 
-import ./draw/ants
+import ./draw/ants { AntSheet }
 import ./draw/camera { camera_for, sharpen }
 import ./draw/haze { Haze }
 import ./draw/scenery
@@ -36,6 +36,7 @@ fn paint_scenery(canvas: HTMLCanvasElement) {
 fn animate(canvas: HTMLCanvasElement) {
   pen = canvas.get_context("2d") else return
   haze = Haze() else return
+  sheet = AntSheet() else return
   ResizeObserver(_ => sharpen(canvas)).observe(canvas)
 
   var last_frame = await Window.next_frame()
@@ -45,6 +46,6 @@ fn animate(canvas: HTMLCanvasElement) {
     last_frame = now
     camera_for(canvas).aim(pen)
     haze.draw(pen, game.round.world.scent)
-    ants.draw(pen, game.round.world.marching, F64(game.round.tick) + game.spare_ticks)
+    sheet.draw(pen, game.round.world.marching, game.round.tick, game.spare_ticks)
   }
 }

@@ -1,5 +1,4 @@
-// The ants. All their legs go in one path and all their bodies in another, which keeps a frame
-// cheap.
+// The ants. Each frame of their gait is drawn once, on a sheet, and stamped from there.
 import browser
 import math { tau }
 
@@ -7,72 +6,82 @@ import ../rules/ant { Ant, stride }
 import ../rules/geometry { direction, grains, radians }
 import ./brush { Pen }
 
-// Where an ant is drawn, and which way it faces.
-data Pose { x: F64, y: F64, cos: F64, sin: F64, angle: F64, gait: F64 }
+const frames = 6
 
-// `time` is in ticks. Its fraction says how much of their latest step the ants have taken.
-pub fn draw(pen: Pen, ants: [Ant], time: F64) {
-  poses = ants.map(ant => pose_of(ant, time))
+// An ant's picture is this many of the field's units across, with this many pixels to each.
+const size = 20
+const density = 3
 
-  pen.begin_path()
-  for pose in poses { trace_legs(pen, pose) }
-  pen.stroke_style = "#c9772e"
-  pen.line_width = 0.65
-  pen.stroke()
+pub type AntSheet { canvas: HTMLCanvasElement }
 
-  pen.begin_path()
-  for pose in poses { trace_body(pen, pose) }
-  pen.stroke_style = "#2a1004"
-  pen.line_width = 1.3
-  pen.stroke()
-  pen.fill_style = "#ffb454"
-  pen.fill()
+pub fn AntSheet.new() -> AntSheet? {
+  canvas = document.create_element("canvas")
+  canvas.width = frames * size * density
+  canvas.height = size * density
+  pen = try canvas.get_context("2d")
+  pen.line_cap = :round
+  for frame in 0..frames {
+    pen.set_transform(
+      density,
+      0,
+      0,
+      density,
+      (frame * size + size / 2) * density,
+      size / 2 * density,
+    )
+    draw_legs(pen, (F64(frame) * tau / F64(frames)).sin() * 1.5)
+    draw_body(pen)
+  }
+
+  AntSheet { canvas }
 }
 
-fn pose_of(ant: Ant, time: F64) -> Pose {
-  way = direction(ant.heading)
-  (cos, sin) = (F64(way.x) / F64(grains), F64(way.y) / F64(grains))
-  behind = F64(stride) * (1.0 - (time - time.floor()))
-  Pose {
-    x: F64(ant.x) / F64(grains) - cos * behind,
-    y: F64(ant.y) / F64(grains) - sin * behind,
-    cos,
-    sin,
-    angle: radians(ant.heading),
-    gait: (time * 1.1 + F64(ant.id)).sin(),
+// `progress` is how much of their latest step the ants have taken, from 0 to 1.
+pub fn AntSheet.draw(self, pen: Pen, ants: [Ant], tick: Int, progress: F64) {
+  behind = F64(stride) * (1.0 - progress)
+  pixels = size * density
+  for ant in ants {
+    pen.save()
+    pen.translate(F64(ant.x) / F64(grains), F64(ant.y) / F64(grains))
+    pen.rotate(radians(ant.heading))
+    left = (tick + ant.id) % frames * pixels
+    pen.draw_image(@canvas, left, 0, pixels, pixels, F64(-size / 2) - behind, -size / 2, size, size)
+    pen.restore()
   }
 }
 
-fn Pose.at(self, forward: F64, sideways: F64) -> (F64, F64) {
-  (@x + @cos * forward - @sin * sideways, @y + @sin * forward + @cos * sideways)
-}
+fn draw_legs(pen: Pen, swing: F64) {
+  pen.begin_path()
+  trace_pair(pen, 1.2, 3.8, 4.4, swing)
+  trace_pair(pen, 0.4, 0.0, 5.4, -swing)
+  trace_pair(pen, -0.4, -4.8, 5.0, swing)
 
-fn trace_legs(pen: Pen, pose: Pose) {
-  trace_pair(pen, pose, 0.8, 3.2, 3.4, pose.gait)
-  trace_pair(pen, pose, 0.2, 0.0, 4.2, -pose.gait)
-  trace_pair(pen, pose, -0.4, -3.6, 3.8, pose.gait)
-
-  // These are the feelers.
-  trace_pair(pen, pose, 3.6, 6.8, 1.9, pose.gait * 0.3)
+  // These two are the antennae.
+  trace_pair(pen, 4.6, 8.6, 2.6, swing * 0.3)
+  pen.stroke_style = "#e08a38"
+  pen.line_width = 0.7
+  pen.stroke()
 }
 
 // Two limbs that meet at the body. One swings forward as the other swings back.
-fn trace_pair(pen: Pen, pose: Pose, joint: F64, tip: F64, spread: F64, swing: F64) {
-  (left, middle) = (pose.at(tip + swing, -spread), pose.at(joint, 0.0))
-  right = pose.at(tip - swing, spread)
-  pen.move_to(left.0, left.1)
-  pen.line_to(middle.0, middle.1)
-  pen.line_to(right.0, right.1)
+fn trace_pair(pen: Pen, joint: F64, tip: F64, spread: F64, swing: F64) {
+  pen.move_to(tip + swing, -spread)
+  pen.quadratic_curve_to(joint, -spread * 0.7, joint, 0)
+  pen.quadratic_curve_to(joint, spread * 0.7, tip - swing, spread)
 }
 
-fn trace_body(pen: Pen, pose: Pose) {
-  trace_segment(pen, pose, -3.3, 2.2, 1.5)
-  trace_segment(pen, pose, 0.2, 1.6, 0.8)
-  trace_segment(pen, pose, 3.0, 1.3, 1.2)
+fn draw_body(pen: Pen) {
+  draw_segment(pen, 0.2, 2.3, 1.1, "#f09a3e")
+  draw_segment(pen, -4.3, 2.9, 2.0, "#ffb454")
+  draw_segment(pen, 3.9, 1.7, 1.6, "#ffe0a3")
 }
 
-fn trace_segment(pen: Pen, pose: Pose, forward: F64, length: F64, width: F64) {
-  (start, middle) = (pose.at(forward + length, 0.0), pose.at(forward, 0.0))
-  pen.move_to(start.0, start.1)
-  pen.ellipse(middle.0, middle.1, length, width, pose.angle, 0, tau)
+fn draw_segment(pen: Pen, x: F64, length: F64, width: F64, color: Str) {
+  pen.begin_path()
+  pen.ellipse(x, 0, length, width, 0, 0, tau)
+  pen.stroke_style = "#2a1004"
+  pen.line_width = 1.2
+  pen.stroke()
+  pen.fill_style = color
+  pen.fill()
 }

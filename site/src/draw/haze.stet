@@ -10,7 +10,7 @@ const shades = 255
 
 // A square root lets a lone ant's trail show beside a highway.
 const opacities: List<u8> = List.filled_by(shades + 1, shade => {
-  u8(((F64(shade) / F64(shades)).sqrt() * 190.0).to_int_clamped(0, 255))
+  u8(((F64(shade) / F64(shades)).sqrt() * 150.0).to_int_clamped(0, 255))
 })
 
 pub type Haze { pen: Pen, image: ImageData }
@@ -27,8 +27,8 @@ pub fn Haze.draw(self, pen: Pen, scent: Scent) {
   @image.data.update(pixels => {
     for cell in 0..cell_count {
       shade = scent.strength(cell) * shades / max_strength
-      pixels[cell * 4] = 30
-      pixels[cell * 4 + 1] = u8(150 + shade / 4)
+      pixels[cell * 4] = 20
+      pixels[cell * 4 + 1] = u8(140 + shade / 5)
       pixels[cell * 4 + 2] = 190
       pixels[cell * 4 + 3] = opacities[shade]
     }

@@ -147,8 +147,16 @@ fn draw_nest(pen: Pen, nest: Circle, edit rng: Rng) {
     disc(pen, x + angle.cos() * out, y + angle.sin() * out, 0.8 + rng.float() * 1.7, crumb)
   }
 
-  disc(pen, x, y, radius * 0.56, "#1a0d06")
-  glow(pen, x, y, radius * 0.6, "255 170 60", 0.85)
+  // The tunnel gets darker as it goes down.
+  for depth in 0..8 {
+    disc(
+      pen,
+      x - F64(depth) * 0.5,
+      y - F64(depth) * 0.5,
+      radius * 0.66 - F64(depth) * 1.8,
+      "rgb(14 6 2 / 0.36)",
+    )
+  }
 }
 
 fn draw_shade(pen: Pen) {

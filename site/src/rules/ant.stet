@@ -15,7 +15,7 @@ const max_wobble = 4
 const pivot = 60
 
 // Each ant keeps a little to one side of a trail, which is what gives a column its width.
-pub const widest_lane = 6
+pub const widest_lane = 10
 pub type Lane = Int where -widest_lane <= it <= widest_lane
 
 // Each ant has its own stream of random numbers, from Park and Miller's generator.
@@ -63,7 +63,7 @@ fn Ant.feel(self, feeler: Feeler, terrain: Terrain, scent: Scent) -> Reading {
 }
 
 // No feeler gets farther than this from its ant, either across the field or down it.
-const nearby = 35
+const nearby = 39
 
 spec fn is_nearby(ant: Ant, place: Point) -> Bool {
   (place.x - ant.place().x).abs() <= nearby and (place.y - ant.place().y).abs() <= nearby

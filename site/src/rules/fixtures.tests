@@ -4,7 +4,7 @@ import ./mill { Mill }
 
 // A clockwise mill on bare ground. Its ants pass (300, 310) on their way to the right, where the
 // nest is straight ahead of them.
-pub fn clearing(ants: Size = 200) -> Level {
+pub fn clearing(ants: Size = 140) -> Level {
   Level {
     name: "Clearing",
     advice: "",

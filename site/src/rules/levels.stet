@@ -10,7 +10,7 @@ fn the_ring() -> Level {
   Level {
     name: "The Ring",
     advice: "Start on the ring, and draw away from it the way the ants are already going.",
-    mills: [Mill { ring: circle(330, 400, 100), spin: :clockwise, ants: 200 }],
+    mills: [Mill { ring: circle(330, 400, 100), spin: :clockwise, ants: 150 }],
     nest: circle(690, 250, 42),
     roots: [
       shape([(-20, 60, 34), (130, 110, 24), (270, 90, 16), (400, 125, 8)]),

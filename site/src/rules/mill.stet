@@ -29,11 +29,11 @@ pub fn Mill.ant(self, index: Int, id: Int, edit rng: Rng) -> Ant {
   }
 }
 
-const half_width = 12
+const half_width = 16
 
 // Lays about as much scent as the mill's own ants would keep up.
 pub fn Mill.wear_trail(self, edit scent: Scent) {
-  peak = min(@ants * 27_000 / @ring.radius, max_strength)
+  peak = min(@ants * 38_000 / @ring.radius, max_strength)
   for cell in Circle { ..@ring, radius: @ring.radius + half_width }.cells() {
     off_center = (geometry.middle_of(cell).distance(@ring.center) - @ring.radius).abs()
     if off_center < half_width {

@@ -38,7 +38,7 @@ test "the round ends early once every ant is home" {
   var round = Round(clearing())
   round.draw_stroke([point(300, 310), point(500, 310)])
   round.play_out()
-  expect round.world.home == 200 and round.ticks_left() > 0
+  expect round.world.home == 140 and round.ticks_left() > 0
 }
 
 test "a round that nobody plays doesn't go on for ever" {

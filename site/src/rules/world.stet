@@ -8,11 +8,15 @@ import ./scent { Scent }
 import ./terrain { Terrain }
 
 // What an ant lays at each step.
-const footprint = 740
+const footprint = 1300
 
 // What the player lays at each dab of a stroke, and how far it spreads.
 const dab_strength = 54_000
 pub const dab_radius = 12
+
+// The nest smells of ants too. Without that, a trail would end at its rim, and ants would shy off.
+const nest_smell = 400
+const nest_halo = 36
 
 pub type World {
   pub readonly terrain: Terrain,
@@ -69,6 +73,7 @@ pub fn World.advance(edit self) {
   @home += ants.count(ant => @nest.has(ant.place()))
   @marching = ants.filter(ant => not @nest.has(ant.place()))
   @scent.fade(@terrain)
+  @scent.spread(Circle { ..@nest, radius: @nest.radius + nest_halo }, nest_smell)
   for ant in @marching {
     if ant.place().cell() is some(cell) { @scent.add(cell, footprint) }
   }

@@ -16,16 +16,16 @@ fn World.in_ring(self) -> Int {
 test "left alone, the mill goes round and nobody gets home" {
   var world = World(clearing())
   for _ in 0..1800 { world.advance() }
-  expect world.in_ring() == 200 and world.home == 0
+  expect world.in_ring() == 140 and world.home == 0
 }
 
 test "a stroke that leaves the way the ants are going empties the mill" {
-  expect after_stroke(8, 0).home == 200
+  expect after_stroke(8, 0).home == 140
 }
 
 test "a stroke at right angles or against the march leaves the mill going round" {
-  expect after_stroke(0, -8).in_ring() > 150
-  expect after_stroke(-8, 0).in_ring() > 190
+  expect after_stroke(0, -8).in_ring() > 105
+  expect after_stroke(-8, 0).in_ring() > 133
 }
 
 test "a stroke that's followed outlasts one that isn't" {
@@ -37,4 +37,12 @@ test "a stroke that's followed outlasts one that isn't" {
 
   for _ in 0..360 { world.advance() }
   expect world.scent.at(point(460, 310)) > 3 * world.scent.at(point(460, 110)) / 2
+}
+
+test "a column that's aimed at the nest goes in, though the stroke stops short" {
+  seed = each(0..8)
+  var world = World(Level { ..clearing(), seed })
+  for i in 0..22 { world.dab(point(300 + 8 * i, 310)) }
+  for _ in 0..600 { world.advance() }
+  expect world.home >= 135
 }
