@@ -5,6 +5,7 @@
 :root {
   --font-heading: "Iowan Old Style", "Palatino Linotype", Palatino, Georgia, serif;
   --night: #110e0b;
+  --panel: #1d1813;
   --amber: #ffb454;
   --scent: #5fe0d0;
   --alarm: #ff7a6b;
@@ -14,8 +15,16 @@ body { background: var(--night) }
 
 .game {
   display: grid;
-  grid-template: "header stage" auto "panel stage" 1fr / 19rem minmax(0, 1fr);
-  gap: 0.75rem 1.5rem;
+  grid-template:
+    ". stage" 1fr
+    "header stage"
+    "levels stage"
+    "score stage"
+    "advice stage"
+    "controls stage"
+    ". stage" 1fr
+    / 19rem minmax(0, 1fr);
+  gap: 1rem 1.5rem;
   height: 100dvh;
   max-width: calc(133dvh + 22rem);
   margin: auto;
@@ -24,6 +33,15 @@ body { background: var(--night) }
 }
 
 .game > header { grid-area: header }
+.game > header p { margin: 0.4rem 0 0; color: var(--muted-foreground) }
+h1 { margin: 0; font-size: 2.1rem }
+
+.controls {
+  grid-area: controls;
+  display: grid;
+  grid-template-columns: 1fr 1fr;
+  gap: 0.5rem;
+}
 
 /* The field is as large as it can be while it keeps its shape. */
 .stage {
@@ -46,4 +64,6 @@ body { background: var(--night) }
   inset: 0;
   width: 100%;
   height: 100%;
+  cursor: crosshair;
+  touch-action: none;
 }

@@ -1,10 +1,19 @@
+import icons { Icon }
+
 import ./field { Field }
+import ./game
+import ./scoreboard { Scoreboard }
 
 view Page() {
   <main class="game dark">
     <header>
       <h1>"Break the Ant Mill"</h1>
+      <p>"Each ant is following the one in front, and none of them is going home."</p>
     </header>
+    <Scoreboard/>
+    <div class="controls">
+      <button on.click={game.start_over()}><Icon name={icons.rotate_ccw}/>"Restart"</button>
+    </div>
     <div class="stage"><Field/></div>
   </main>
 }

@@ -1,11 +1,29 @@
-import test_tabs { css, open_tab, wait }
+import test_tabs { wait }
+
+import ./player { draw_exit, figure, has_scent, open_game, scores }
 
 with test_tabs
 
-test "the first screen shows the mill's ring of scent, with nothing inside it" {
-  tab = open_tab("/")
-  wait(200ms)
-  scale = tab.bounding_box(css("#ants")).width / 960.0
-  expect tab.color_at(css("#ants"), 330.0 * scale, 300.0 * scale).a > 120
-  expect tab.color_at(css("#ants"), 330.0 * scale, 400.0 * scale).a == 0
+test "the first screen shows a ring of scent, and the clock waits for the player" {
+  tab = open_game()
+  wait(3s)
+  expect has_scent(tab, 330, 300) and not has_scent(tab, 330, 400)
+  expect scores(tab) == ["0", "150", "3", "45 s"]
+}
+
+test "one good stroke brings every ant home, and the counts add up all the way" {
+  tab = open_game()
+  draw_exit(tab)
+  always(() => figure(tab, "home") + figure(tab, "marching") == 150, () => wait(10s))
+  expect 0 < figure(tab, "home") < 150 and scores(tab)[2..] == ["2", "35 s"]
+  wait(12s)
+  expect scores(tab)[..2] == ["150", "0"]
+}
+
+test "Restart brings back the ants, the drops and the time" {
+  tab = open_game()
+  draw_exit(tab)
+  wait(8s)
+  tab.click("Restart")
+  expect scores(tab) == ["0", "150", "3", "45 s"] and not has_scent(tab, 480, 280)
 }

@@ -4,8 +4,10 @@ import browser
 import ./draw/ants { AntSheet }
 import ./draw/camera { camera_for, sharpen }
 import ./draw/haze { Haze }
+import ./draw/marks
 import ./draw/scenery
 import ./game
+import ./hand
 
 pub view Field() {
   <div class="field">
@@ -19,6 +21,10 @@ pub view Field() {
       role="img"
       aria-label="The forest floor"
       on.mount={await animate(element)}
+      on.pointerdown={hand.press(event)}
+      on.pointermove={hand.move(event)}
+      on.pointerup={hand.lift(event)}
+      on.pointercancel={hand.lift(event)}
     ></canvas>
   </div>
 }
@@ -46,6 +52,8 @@ fn animate(canvas: HTMLCanvasElement) {
     last_frame = now
     camera_for(canvas).aim(pen)
     haze.draw(pen, game.round.world.scent)
+    marks.draw_strokes(pen, game.round.dabs, game.round.tick)
     sheet.draw(pen, game.round.world.marching, game.round.tick, game.spare_ticks)
+    if hand.is_drawing { marks.draw_gauge(pen, game.round) }
   }
 }

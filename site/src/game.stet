@@ -1,4 +1,5 @@
 // The round that's on the screen, and the clock that drives it.
+import ./rules/geometry { Point }
 import ./rules/levels { levels }
 import ./rules/round { Round, ticks_per_second }
 
@@ -6,6 +7,18 @@ pub var round = Round(levels[0])
 
 // The part of a tick that has gone by since the last whole one.
 pub var spare_ticks = 0.0
+
+// This goes up each time that the player starts afresh.
+pub var attempt = 0
+
+pub fn start_over() {
+  @round = Round(levels[0])
+  @attempt += 1
+}
+
+pub fn begin_stroke(place: Point) -> Bool { @round.begin_stroke(place) }
+
+pub fn extend_stroke(target: Point) { @round.extend_stroke(target) }
 
 // A hidden tab gets no frames, so a longer gap than this many milliseconds counts as this one.
 const longest_frame = 250.0
@@ -18,5 +31,6 @@ pub fn pass_time(milliseconds: F64) {
     @round.advance()
   }
 
-  if @round.is_over() { @round = Round(levels[0]) }
+  // A mill drifts if it's left for long enough, so one that nobody has touched is set up again.
+  if @round.is_over() and not @round.has_begun() { @round = Round(levels[0]) }
 }

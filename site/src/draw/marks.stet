@@ -1,0 +1,36 @@
+// What's drawn over the field for the player's sake. The ants can't sense any of it.
+import browser
+import math { pi, tau }
+
+import ../rules/round { Round, ticks_per_second }
+import ../rules/stroke { Dab, dabs_per_stroke }
+import ./brush { Pen, disc }
+
+// The player's dabs sparkle for about as long as their scent stays strong.
+const sparkle_ticks = 9 * ticks_per_second
+
+pub fn draw_strokes(pen: Pen, dabs: [Dab], tick: Int) {
+  for dab in dabs {
+    freshness = 1.0 - F64(tick - dab.tick) / F64(sparkle_ticks)
+    if freshness <= 0.0 { continue }
+    radius = 1.0 + freshness * (if dab.begins_stroke() { 3.5 } else { 1.4 })
+    disc(pen, F64(dab.place.x), F64(dab.place.y), radius, "rgb(220 255 250 / {freshness})")
+  }
+}
+
+// A dial at the tip of the stroke, which shows how much of the drop is left.
+pub fn draw_gauge(pen: Pen, round: Round) {
+  tip = round.dabs.last()?.place else return
+  brush.ring(pen, tip, 24.0, "rgb(220 255 250 / 0.2)", 4.0)
+  if round.dabs_left() == 0 { return }
+  pen.stroke_style = "#dcfffa"
+  pen.begin_path()
+  pen.arc(
+    tip.x,
+    tip.y,
+    24,
+    -pi / 2.0,
+    tau * F64(round.dabs_left()) / F64(dabs_per_stroke) - pi / 2.0,
+  )
+  pen.stroke()
+}

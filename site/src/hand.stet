@@ -1,0 +1,46 @@
+// Turns what the player does with a mouse, a pen or a finger into strokes.
+import ./draw/camera { Camera }
+import ./game
+import ./rules/geometry { Point }
+import ./rules/stroke { dab_spacing }
+
+// Only the pointer that began a stroke can carry it on, so a second finger does nothing.
+type Grip = lifted | pressed(pointer: Int, at: Point) | drawing(pointer: Int)
+
+// A press has to move this far before it costs a drop, so that a stray click is free.
+const slack = 2 * dab_spacing
+
+var grip = Grip.lifted
+
+pub live is_drawing = @grip is :drawing(_)
+
+// A stroke doesn't carry over into the next attempt.
+task let_go {
+  restart on game.attempt
+
+  @grip = :lifted
+}
+
+pub fn press(event: PointerEvent) {
+  if event.button == 0 and @grip == :lifted { @grip = :pressed(event.id, place_of(event)) }
+}
+
+pub fn move(event: PointerEvent) {
+  place = place_of(event)
+  if @grip is :pressed(pointer, start) and pointer == event.id and start.distance(place) >= slack {
+    @grip = if game.begin_stroke(start) { :drawing(pointer) } else { :lifted }
+  }
+
+  if @grip == :drawing(event.id) { game.extend_stroke(place) }
+}
+
+pub fn lift(event: PointerEvent) {
+  match @grip {
+    :pressed(pointer, _) | :drawing(pointer) if pointer == event.id => @grip = :lifted
+    else => {}
+  }
+}
+
+fn place_of(event: PointerEvent) -> Point {
+  Camera { width: event.width, height: event.height }.place_at(event.x, event.y)
+}

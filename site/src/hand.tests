@@ -1,0 +1,54 @@
+import test_tabs { css, wait }
+
+import ./player { drag, figure, has_scent, open_game, pixel, point_to, scores }
+
+with test_tabs
+
+test "a drag lays scent under the pointer until the drop runs dry, and the scent fades" {
+  tab = open_game()
+  drag(tab, [(520, 420), (620, 420), (620, 520), (500, 520)])
+  expect has_scent(tab, 570, 426) and has_scent(tab, 626, 480)
+  expect not has_scent(tab, 570, 470) and not has_scent(tab, 560, 520)
+  expect figure(tab, "drops") == 2
+  wait(12s)
+  expect not has_scent(tab, 570, 426)
+}
+
+test "a click or a twitch costs nothing, and doesn't start the clock" {
+  tab = open_game()
+  drag(tab, [(600, 420)])
+  drag(tab, [(600, 420), (608, 424)])
+  point_to(tab, 700, 420)
+  wait(2s)
+  expect scores(tab) == ["0", "150", "3", "45 s"]
+}
+
+test "with no drops left, a drag lays nothing" {
+  tab = open_game()
+  for y in [400, 440, 480] { drag(tab, [(600, y), (640, y)]) }
+  drag(tab, [(640, 480), (760, 480)])
+  expect figure(tab, "drops") == 0 and has_scent(tab, 620, 480) and not has_scent(tab, 700, 480)
+}
+
+test "a stroke that's under way at a restart is dropped" {
+  tab = open_game()
+  point_to(tab, 600, 420)
+  tab.pointer_down()
+  point_to(tab, 640, 420)
+  tab.press_in("Restart", "enter")
+  point_to(tab, 740, 420)
+  expect figure(tab, "drops") == 3 and not has_scent(tab, 700, 420)
+}
+
+test "a second finger neither draws nor ends the first one's stroke" {
+  tab = open_game()
+  field = css("#ants")
+  tab.finger_down(field, pixel(tab, 560), pixel(tab, 420))
+  tab.finger_move(field, pixel(tab, 600), pixel(tab, 420))
+  tab.finger_down(field, pixel(tab, 600), pixel(tab, 500), finger: 2)
+  tab.finger_move(field, pixel(tab, 700), pixel(tab, 500), finger: 2)
+  tab.finger_up(finger: 2)
+  tab.finger_move(field, pixel(tab, 720), pixel(tab, 420))
+  tab.finger_up()
+  expect figure(tab, "drops") == 2 and has_scent(tab, 690, 420) and not has_scent(tab, 650, 500)
+}

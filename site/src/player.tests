@@ -1,0 +1,48 @@
+// What the page tests do with the field, in its own units.
+import test_tabs { BrowserTab, TestColor, css, open_blank_tab, wait }
+
+// Few frames keep a long round quick to test, and the ticks come at the same rate anyway.
+pub fn open_game(address: Str = "/") -> BrowserTab {
+  tab = open_blank_tab()
+  tab.set_frame_rate(5)
+  tab.visit(address)
+  wait(400ms)
+  tab
+}
+
+pub fn pixel(tab: BrowserTab, units: Int) -> F64 {
+  box = tab.bounding_box(css("#ants"))
+  F64(units) * max(box.width, box.height) / 960.0
+}
+
+pub fn point_to(tab: BrowserTab, x: Int, y: Int) {
+  tab.point_at(css("#ants"), pixel(tab, x), pixel(tab, y))
+}
+
+pub fn drag(tab: BrowserTab, points: [(Int, Int)]) {
+  for i, (x, y) in points {
+    point_to(tab, x, y)
+    if i == 0 { tab.pointer_down() }
+  }
+
+  tab.pointer_up()
+}
+
+// This stroke leaves the first level's mill for its nest.
+pub fn draw_exit(tab: BrowserTab) { drag(tab, [(318, 301), (520, 274)]) }
+
+pub fn color(tab: BrowserTab, x: Int, y: Int) -> TestColor {
+  tab.color_at(css("#ants"), pixel(tab, x), pixel(tab, y))
+}
+
+pub fn has_scent(tab: BrowserTab, x: Int, y: Int) -> Bool {
+  wait(200ms)
+  color(tab, x, y).a > 90
+}
+
+// The scoreboard's home, marching, drops and time.
+pub fn scores(tab: BrowserTab) -> List<Text> { tab.texts(css("#home, #marching, #drops, #time")) }
+
+pub fn figure(tab: BrowserTab, id: Str) -> Int {
+  tab.texts(css("#{id}"))[0].cut(' ').0.to_int() else panic("#{id} isn't a number")
+}
