@@ -36,6 +36,16 @@ body { background: var(--night) }
 .game > header p { margin: 0.4rem 0 0; color: var(--muted-foreground) }
 h1 { margin: 0; font-size: 2.1rem }
 
+.advice {
+  grid-area: advice;
+  min-height: 4.6em;
+  margin: 0;
+  padding-left: 0.8rem;
+  border-left: 3px solid var(--scent);
+}
+
+.advice.alarm { border-color: var(--alarm); color: var(--alarm); font-weight: 600 }
+
 .controls {
   grid-area: controls;
   display: grid;

@@ -1,5 +1,6 @@
 import icons { Icon }
 
+import ./advice { Advice }
 import ./field { Field }
 import ./game
 import ./scoreboard { Scoreboard }
@@ -11,6 +12,7 @@ view Page() {
       <p>"Each ant is following the one in front, and none of them is going home."</p>
     </header>
     <Scoreboard/>
+    <Advice/>
     <div class="controls">
       <button on.click={game.start_over()}><Icon name={icons.rotate_ccw}/>"Restart"</button>
     </div>

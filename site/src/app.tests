@@ -1,6 +1,6 @@
-import test_tabs { wait }
+import test_tabs { role, wait }
 
-import ./player { draw_exit, figure, has_scent, open_game, scores }
+import ./player { drag, draw_exit, figure, has_scent, open_game, scores }
 
 with test_tabs
 
@@ -26,4 +26,16 @@ test "Restart brings back the ants, the drops and the time" {
   wait(8s)
   tab.click("Restart")
   expect scores(tab) == ["0", "150", "3", "45 s"] and not has_scent(tab, 480, 280)
+}
+
+test "strokes that curl into a circle start another mill, and the page says so" {
+  tab = open_game()
+  drag(tab, [(400, 329), (490, 400), (560, 420)])
+  drag(tab, [(560, 420), (590, 430), (608, 460), (604, 492), (580, 515), (550, 519)])
+  drag(tab, [(550, 519), (520, 500), (510, 468), (524, 436), (560, 420)])
+  expect tab.texts(role(:status)) == ["That was your last drop. It's up to the ants now."]
+  wait(16s)
+  expect tab.texts(role(:status)) == ["They've started another mill!"]
+  tab.click("Restart")
+  expect tab.texts(role(:status))[0].starts_with("Start on the ring")
 }

@@ -54,6 +54,7 @@ fn animate(canvas: HTMLCanvasElement) {
     haze.draw(pen, game.round.world.scent)
     marks.draw_strokes(pen, game.round.dabs, game.round.tick)
     sheet.draw(pen, game.round.world.marching, game.round.tick, game.spare_ticks)
+    for mill in game.new_mills { marks.draw_warning(pen, mill, game.round.tick) }
     if hand.is_drawing { marks.draw_gauge(pen, game.round) }
   }
 }

@@ -1,9 +1,12 @@
 // The round that's on the screen, and the clock that drives it.
-import ./rules/geometry { Point }
+import ./rules/geometry { Circle, Point }
 import ./rules/levels { levels }
 import ./rules/round { Round, ticks_per_second }
+import ./rules/tracks { Tracks }
 
 pub var round = Round(levels[0])
+pub var tracks = Tracks(@round)
+pub var new_mills: List<Circle> = []
 
 // The part of a tick that has gone by since the last whole one.
 pub var spare_ticks = 0.0
@@ -13,6 +16,8 @@ pub var attempt = 0
 
 pub fn start_over() {
   @round = Round(levels[0])
+  @tracks = Tracks(@round)
+  @new_mills = []
   @attempt += 1
 }
 
@@ -28,8 +33,14 @@ pub fn pass_time(milliseconds: F64) {
   @spare_ticks += milliseconds.clamp(0.0, longest_frame) * F64(ticks_per_second) / 1000.0
   while @spare_ticks >= 1.0 {
     @spare_ticks -= 1.0
-    @round.advance()
+    if not @round.is_over() { tick() }
   }
+}
+
+fn tick() {
+  @round.advance()
+  @tracks.record(@round)
+  if @round.tick % ticks_per_second == 0 { @new_mills = @tracks.new_mills(@round) }
 
   // A mill drifts if it's left for long enough, so one that nobody has touched is set up again.
   if @round.is_over() and not @round.has_begun() { @round = Round(levels[0]) }

@@ -2,6 +2,7 @@
 import browser
 import math { pi, tau }
 
+import ../rules/geometry { Circle }
 import ../rules/round { Round, ticks_per_second }
 import ../rules/stroke { Dab, dabs_per_stroke }
 import ./brush { Pen, disc }
@@ -33,4 +34,11 @@ pub fn draw_gauge(pen: Pen, round: Round) {
     tau * F64(round.dabs_left()) / F64(dabs_per_stroke) - pi / 2.0,
   )
   pen.stroke()
+}
+
+pub fn draw_warning(pen: Pen, mill: Circle, tick: Int) {
+  pulse = 0.65 + 0.25 * (F64(tick) / 5.0).sin()
+  pen.set_line_dash([3.0, 9.0])
+  brush.ring(pen, mill.center, F64(mill.radius) + 28.0, "rgb(255 110 96 / {pulse})", 3.0)
+  pen.set_line_dash(List<F64>())
 }

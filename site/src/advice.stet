@@ -1,0 +1,20 @@
+// One line that says what's going on, or what to do next.
+import ./game
+
+live has_new_mill = not game.new_mills.is_empty()
+
+live advice: Text = if @has_new_mill {
+  "They've started another mill!"
+} else if not game.round.has_begun() {
+  game.round.level.advice
+} else if game.round.drops_left() == 0 {
+  "That was your last drop. It's up to the ants now."
+} else if game.round.world.home > 0 {
+  "They're getting home. Watch for strays."
+} else {
+  "Ants strengthen any trail that they follow. If the column drifts, draw just ahead of it."
+}
+
+pub view Advice() {
+  <p class="advice" class.alarm={@has_new_mill} role="status">{@advice}</p>
+}

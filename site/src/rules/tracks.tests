@@ -1,0 +1,49 @@
+import ./fixtures { clearing }
+import ./geometry { circle, direction, turned }
+import ./level { Level }
+
+fn watch(edit round: Round, ticks: Int) -> Tracks {
+  var tracks = Tracks(round)
+  for _ in 0..ticks {
+    round.advance()
+    tracks.record(round)
+  }
+
+  tracks
+}
+
+test "tracks begin with the first stroke, and end at the nest" {
+  var round = Round(clearing())
+  expect watch(edit round, 40).paths.all(path => path.is_empty())
+  round.draw_stroke([point(300, 310), point(500, 310)])
+  tracks = watch(edit round, 600)
+  expect tracks.paths.size == 140
+  expect tracks.paths.all(path => path[path.size - 1].is_within(50, point(580, 310)))
+}
+
+test "the mill that a level begins with isn't a new one" {
+  var round = Round(clearing())
+  round.draw_stroke([point(700, 600), point(750, 600)])
+  expect watch(edit round, 600).new_mills(round) == []
+}
+
+test "strokes that curl back on themselves start a new mill, which is found where it is" {
+  var round = Round(Level { ..clearing(), drops: 3, nest: circle(100, 100, 40) })
+  round.draw_stroke([point(300, 310), point(500, 310)])
+  curl = List.filled_by(19, i => {
+    outward = direction(turned(540, i * 40))
+    point(500 + outward.x * 50 / 256, 360 + outward.y * 50 / 256)
+  })
+
+  round.draw_stroke(curl[..10])
+  round.draw_stroke(curl[9..])
+  [mill] = watch(edit round, 600).new_mills(round) else panic("there should be one mill")
+  expect mill.center.is_within(20, point(500, 360)) and 35 < mill.radius < 65
+}
+
+test "a path that only crosses itself isn't a loop" {
+  across = List.filled_by(30, i => point(100 + 8 * i, 300))
+  down = List.filled_by(21, i => point(220, 140 + 8 * i))
+  expect latest_loop(across + down) is none
+  expect latest_loop([]) is none
+}
