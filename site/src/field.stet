@@ -51,9 +51,10 @@ fn animate(canvas: HTMLCanvasElement) {
     game.pass_time(now - last_frame)
     last_frame = now
     camera_for(canvas).aim(pen)
-    haze.draw(pen, game.round.world.scent)
+    haze.draw(pen, game.round.world)
     marks.draw_strokes(pen, game.round.dabs, game.round.tick)
-    sheet.draw(pen, game.round.world.marching, game.round.tick, game.spare_ticks)
+    sheet.draw_arrivals(pen, game.round, game.tracks.arrivals, game.spare_ticks)
+    sheet.draw_marching(pen, game.round, game.spare_ticks)
     for mill in game.new_mills { marks.draw_warning(pen, mill, game.round.tick) }
     if hand.is_drawing { marks.draw_gauge(pen, game.round) }
   }

@@ -2,8 +2,10 @@
 import browser
 import math { tau }
 
-import ../rules/ant { Ant, stride }
-import ../rules/geometry { direction, grains, radians }
+import ../rules/ant { stride }
+import ../rules/geometry { grains, radians }
+import ../rules/round { Round }
+import ../rules/tracks { Arrival }
 import ./brush { Pen }
 
 const frames = 6
@@ -37,17 +39,38 @@ pub fn AntSheet.new() -> AntSheet? {
 }
 
 // `progress` is how much of their latest step the ants have taken, from 0 to 1.
-pub fn AntSheet.draw(self, pen: Pen, ants: [Ant], tick: Int, progress: F64) {
-  behind = F64(stride) * (1.0 - progress)
-  pixels = size * density
-  for ant in ants {
+pub fn AntSheet.draw_marching(self, pen: Pen, round: Round, progress: F64) {
+  for ant in round.world.marching {
     pen.save()
     pen.translate(F64(ant.x) / F64(grains), F64(ant.y) / F64(grains))
     pen.rotate(radians(ant.heading))
-    left = (tick + ant.id) % frames * pixels
-    pen.draw_image(@canvas, left, 0, pixels, pixels, F64(-size / 2) - behind, -size / 2, size, size)
+    @stamp(pen, round.tick + ant.id, F64(stride) * (progress - 1.0))
     pen.restore()
   }
+}
+
+const descent_ticks = 20
+
+// An ant is home at the rim of the nest. From there it's shown walking down the hole.
+pub fn AntSheet.draw_arrivals(self, pen: Pen, round: Round, arrivals: [Arrival], progress: F64) {
+  hole = round.world.nest.center
+  for arrival in arrivals {
+    age = F64(round.tick - arrival.tick) + progress
+    if age >= F64(descent_ticks) { continue }
+    rim = arrival.ant.place()
+    pen.save()
+    pen.global_alpha = 1.0 - (age / F64(descent_ticks)).powi(3)
+    pen.translate(rim.x, rim.y)
+    pen.rotate(F64(hole.y - rim.y).atan2(F64(hole.x - rim.x)))
+    @stamp(pen, round.tick + arrival.ant.id, F64(stride) * (age - 1.0))
+    pen.restore()
+  }
+}
+
+fn AntSheet.stamp(self, pen: Pen, frame: Int, forward: F64) {
+  pixels = size * density
+  left = frame % frames * pixels
+  pen.draw_image(@canvas, left, 0, pixels, pixels, forward - F64(size / 2), -size / 2, size, size)
 }
 
 fn draw_legs(pen: Pen, swing: F64) {

@@ -2,8 +2,9 @@
 // it.
 import browser
 
-import ../rules/geometry { cell_count, columns, field_height, field_width, rows }
-import ../rules/scent { Scent, max_strength }
+import ../rules/geometry { Circle, cell_count, columns, field_height, field_width, rows }
+import ../rules/scent { max_strength }
+import ../rules/world { World, nest_halo }
 import ./brush { Pen }
 
 const shades = 255
@@ -23,7 +24,8 @@ pub fn Haze.new() -> Haze? {
   Haze { pen, image: pen.create_image_data(columns, rows) }
 }
 
-pub fn Haze.draw(self, pen: Pen, scent: Scent) {
+pub fn Haze.draw(self, pen: Pen, world: World) {
+  scent = world.scent
   @image.data.update(pixels => {
     for cell in 0..cell_count {
       shade = scent.strength(cell) * shades / max_strength
@@ -36,4 +38,18 @@ pub fn Haze.draw(self, pen: Pen, scent: Scent) {
 
   @pen.put_image_data(@image, 0, 0)
   pen.draw_image(@pen.canvas, 0, 0, field_width, field_height)
+  clear_nest(pen, world.nest)
+}
+
+// The nest's own scent would hide it, so that's thinned to a halo.
+fn clear_nest(pen: Pen, nest: Circle) {
+  (x, y, reach) = (nest.center.x, nest.center.y, nest.radius + nest_halo + 8)
+  eraser = pen.create_radial_gradient(x, y, reach / 2, x, y, reach)
+  eraser.add_color_stop(0, "black")
+  eraser.add_color_stop(0.7, "rgb(0 0 0 / 0.7)")
+  eraser.add_color_stop(1, "transparent")
+  pen.global_composite_operation = :destination_out
+  pen.fill_style = eraser
+  pen.fill_rect(x - reach, y - reach, reach * 2, reach * 2)
+  pen.global_composite_operation = :source_over
 }

@@ -1,18 +1,28 @@
 // Where each ant has been since the first stroke. This only watches, and has no effect on a round.
+import ./ant { Ant }
 import ./geometry { Circle, Point, point }
 import ./round { Round }
 
 const ticks_per_sample = 4
 
-// There's a path for each ant, in the order of their ids.
-pub type Tracks { pub readonly paths: List<List<Point>> }
+pub data Arrival { ant: Ant, tick: Int }
+
+pub type Tracks {
+  // There's a path for each ant, in the order of their ids.
+  pub readonly paths: List<List<Point>>,
+  pub readonly arrivals: List<Arrival> = [],
+  recorded_tick: Int = 0,
+}
 
 pub fn Tracks.new(round: Round) -> Tracks {
   Tracks { paths: List.filled(round.world.starting, []) }
 }
 
-// Call this after each tick.
+// Call this after each tick. A second call in the same tick does nothing.
 pub fn Tracks.record(edit self, round: Round) {
+  if round.tick == @recorded_tick { return }
+  @recorded_tick = round.tick
+  for ant in round.world.newcomers { @arrivals.push(Arrival { ant, tick: round.tick }) }
   if not round.has_begun() or round.tick % ticks_per_sample != 0 { return }
   for ant in round.world.marching { @paths[ant.id].push(ant.place()) }
 }

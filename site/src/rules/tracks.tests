@@ -18,6 +18,7 @@ test "tracks begin with the first stroke, and end at the nest" {
   round.draw_stroke([point(300, 310), point(500, 310)])
   tracks = watch(edit round, 600)
   expect tracks.paths.size == 140
+  expect tracks.arrivals.map(arrival => arrival.ant.id).sorted() == List.filled_by(140, id => id)
   expect tracks.paths.all(path => path[path.size - 1].is_within(50, point(580, 310)))
 }
 

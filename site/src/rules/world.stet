@@ -16,7 +16,7 @@ pub const dab_radius = 12
 
 // The nest smells of ants too. Without that, a trail would end at its rim, and ants would shy off.
 const nest_smell = 400
-const nest_halo = 36
+pub const nest_halo = 36
 
 pub type World {
   pub readonly terrain: Terrain,
@@ -25,6 +25,8 @@ pub type World {
   pub readonly marching: List<Ant>,
   pub readonly home: Int,
   pub readonly starting: Int,
+  // The ants that got home in the latest tick. They're already counted in `home`.
+  pub readonly newcomers: List<Ant> = [],
 }
   // No ant is ever lost or made up.
   claim @marching.size + @home == @starting and @home >= 0
@@ -70,7 +72,8 @@ pub fn World.advance(edit self) {
   claim @starting == old @starting and @nest == old @nest and identical(@terrain, old @terrain)
 
   ants = @marching.map(ant => ant.step(@terrain, @scent))
-  @home += ants.count(ant => @nest.has(ant.place()))
+  @newcomers = ants.filter(ant => @nest.has(ant.place()))
+  @home += @newcomers.size
   @marching = ants.filter(ant => not @nest.has(ant.place()))
   @scent.fade(@terrain)
   @scent.spread(Circle { ..@nest, radius: @nest.radius + nest_halo }, nest_smell)
