@@ -34,6 +34,7 @@ body { background: var(--night) }
 
 .game > header { grid-area: header }
 .game > header p { margin: 0.4rem 0 0; color: var(--muted-foreground) }
+h1, h2 { font-family: var(--font-heading) }
 h1 { margin: 0; font-size: 2.1rem }
 
 .advice {

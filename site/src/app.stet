@@ -1,8 +1,10 @@
 import icons { Icon }
+import widgets/toasts
 
 import ./advice { Advice }
 import ./field { Field }
 import ./game
+import ./results { Results, TrailPicture }
 import ./scoreboard { Scoreboard }
 
 view Page() {
@@ -12,10 +14,17 @@ view Page() {
       <p>"Each ant is following the one in front, and none of them is going home."</p>
     </header>
     <Scoreboard/>
-    <Advice/>
-    <div class="controls">
-      <button on.click={game.start_over()}><Icon name={icons.rotate_ccw}/>"Restart"</button>
+    if game.is_finished {
+      <Results/>
+    } else {
+      <Advice/>
+      <div class="controls">
+        <button on.click={game.start_over()}><Icon name={icons.rotate_ccw}/>"Restart"</button>
+      </div>
+    }
+    <div class="stage">
+      if game.is_finished { <TrailPicture/> } else { <Field/> }
     </div>
-    <div class="stage"><Field/></div>
+    <toasts.ToastList/>
   </main>
 }

@@ -5,16 +5,16 @@ import ./draw/ants { AntSheet }
 import ./draw/camera { camera_for, sharpen }
 import ./draw/haze { Haze }
 import ./draw/marks
-import ./draw/scenery
 import ./game
 import ./hand
+import ./still { keep_painted }
 
 pub view Field() {
   <div class="field">
     <canvas
       aria-hidden="true"
       key={game.round.level.name}
-      on.mount={paint_scenery(element)}
+      on.mount={keep_painted(element, :scenery)}
     ></canvas>
     <canvas
       id="ants"
@@ -27,16 +27,6 @@ pub view Field() {
       on.pointercancel={hand.lift(event)}
     ></canvas>
   </div>
-}
-
-// An observer is told of the first size too, so this paints at once and after each resize.
-fn paint_scenery(canvas: HTMLCanvasElement) {
-  pen = canvas.get_context("2d") else return
-  ResizeObserver(_ => {
-    sharpen(canvas)
-    camera_for(canvas).aim(pen)
-    scenery.draw(pen, game.round.level)
-  }).observe(canvas)
 }
 
 fn animate(canvas: HTMLCanvasElement) {

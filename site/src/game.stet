@@ -8,6 +8,8 @@ pub var round = Round(levels[0])
 pub var tracks = Tracks(@round)
 pub var new_mills: List<Circle> = []
 
+pub live is_finished = @round.is_over()
+
 // The part of a tick that has gone by since the last whole one.
 pub var spare_ticks = 0.0
 

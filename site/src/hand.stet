@@ -16,7 +16,7 @@ pub live is_drawing = @grip is :drawing(_)
 
 // A stroke doesn't carry over into the next attempt.
 task let_go {
-  restart on game.attempt
+  restart on game.attempt, game.is_finished
 
   @grip = :lifted
 }

@@ -1,0 +1,69 @@
+// The end of a round: the count, the stars and the picture of the trails.
+import browser
+import icons { Icon }
+import widgets/toasts
+
+import ./draw/trails
+import ./game
+import ./rules/outcome { Goal, outcome_of }
+import ./still { keep_painted }
+
+pub view TrailPicture() {
+  <div class="field picture">
+    <canvas
+      id="trails"
+      role="img"
+      aria-label="The trail that each ant left"
+      on.mount={keep_painted(element, :trails)}
+    ></canvas>
+  </div>
+}
+
+pub view Results() {
+  live outcome = outcome_of(game.round)
+
+  <section class="results" aria-label="Results">
+    <h2 tabindex="-1" autofocus>{@outcome.headline()}</h2>
+    <p id="summary">
+      if @outcome.marching == 0 {
+        "It took them {@outcome.seconds} seconds."
+      } else if game.new_mills.is_empty() {
+        "Time ran out with {@outcome.marching} still marching."
+      } else {
+        "Time ran out, and they had started another mill."
+      }
+    </p>
+    <ul class="goals">
+      for goal in Goal.all {
+        <li class.met={@outcome.meets(goal)}>
+          <Icon name={icons.star}/>
+          <span class="sr-only">
+            if @outcome.meets(goal) { "Earned: " } else { "Missed: " }
+          </span>
+          {goal.label}
+        </li>
+      }
+    </ul>
+    <div class="buttons">
+      <button class="primary" on.click={game.start_over()}>
+        <Icon name={icons.rotate_ccw}/>"Try again"
+      </button>
+      <button on.click={await save_picture()}><Icon name={icons.download}/>"Save picture"</button>
+    </div>
+    <p class="legend">
+      <span class="home">"Got home"</span>
+      <span class="lost">"Still out"</span>
+      <span class="yours">"Your scent"</span>
+    </p>
+  </section>
+}
+
+fn save_picture() {
+  name = "ant-mill-{game.round.level.name.lower_ascii().replace(" ", "-")}.png"
+  if trails.poster(game.round, game.tracks) is some(canvas)
+      and await canvas.blob("image/png") is some(png) {
+    Files.download(File([png], name, type: "image/png"))
+  } else {
+    toasts.show("This browser couldn't make the picture.", kind: :error)
+  }
+}

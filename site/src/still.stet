@@ -1,0 +1,23 @@
+// Canvases that are painted once, and again only if their size changes.
+import browser
+
+import ./draw/camera { camera_for, sharpen }
+import ./draw/scenery
+import ./draw/trails
+import ./game
+
+pub type Subject = scenery | trails
+
+pub fn keep_painted(canvas: HTMLCanvasElement, subject: Subject) {
+  pen = canvas.get_context("2d") else return
+
+  // An observer is told of the first size too.
+  ResizeObserver(_ => {
+    sharpen(canvas)
+    camera_for(canvas).aim(pen)
+    match subject {
+      :scenery => scenery.draw(pen, game.round.level)
+      :trails => trails.draw(pen, game.round, game.tracks)
+    }
+  }).observe(canvas)
+}
