@@ -54,6 +54,8 @@ h1 { margin: 0; font-size: 2.1rem }
   gap: 0.5rem;
 }
 
+.controls [aria-pressed=true] { background: #17413d; color: #c9fff8 }
+
 /* The field is as large as it can be while it keeps its shape. */
 .stage {
   grid-area: stage;

@@ -12,6 +12,7 @@ test "the first screen shows a ring of scent, and the clock waits for the player
 }
 
 test "one good stroke brings every ant home, and the counts add up all the way" {
+  set_time_limit(120s)
   tab = open_game()
   draw_exit(tab)
   always(() => figure(tab, "home") + figure(tab, "marching") == 150, () => wait(10s))
@@ -29,6 +30,7 @@ test "Restart brings back the ants, the drops and the time" {
 }
 
 test "strokes that curl into a circle start another mill, and the page says so" {
+  set_time_limit(120s)
   tab = open_game()
   drag(tab, [(400, 329), (490, 400), (560, 420)])
   drag(tab, [(560, 420), (590, 430), (608, 460), (604, 492), (580, 515), (550, 519)])

@@ -2,7 +2,9 @@
 import browser
 
 import ./draw/ants { AntSheet }
+import ./draw/brush { Pen }
 import ./draw/camera { camera_for, sharpen }
+import ./draw/guides
 import ./draw/haze { Haze }
 import ./draw/marks
 import ./game
@@ -12,6 +14,7 @@ import ./still { keep_painted }
 pub view Field() {
   <div class="field">
     <canvas
+      id="scenery"
       aria-hidden="true"
       key={game.round.level.name}
       on.mount={keep_painted(element, :scenery)}
@@ -40,12 +43,19 @@ fn animate(canvas: HTMLCanvasElement) {
     now = await Window.next_frame()
     game.pass_time(now - last_frame)
     last_frame = now
-    camera_for(canvas).aim(pen)
-    haze.draw(pen, game.round.world)
-    marks.draw_strokes(pen, game.round.dabs, game.round.tick)
-    sheet.draw_arrivals(pen, game.round, game.tracks.arrivals, game.spare_ticks)
-    sheet.draw_marching(pen, game.round, game.spare_ticks)
-    for mill in game.new_mills { marks.draw_warning(pen, mill, game.round.tick) }
-    if hand.is_drawing { marks.draw_gauge(pen, game.round) }
+    draw_frame(pen, haze, sheet)
   }
+}
+
+fn draw_frame(pen: Pen, haze: Haze, sheet: AntSheet) {
+  camera = camera_for(pen.canvas)
+  camera.aim(pen)
+  haze.draw(pen, game.round.world)
+  if not game.round.has_begun() { guides.draw_signs(pen, camera, game.round) }
+  marks.draw_strokes(pen, game.round.dabs, game.round.tick)
+  sheet.draw_arrivals(pen, game.round, game.tracks.arrivals, game.spare_ticks)
+  sheet.draw_marching(pen, game.round, game.spare_ticks)
+  if game.shows_hint { guides.draw_hint(pen, game.round) }
+  for mill in game.new_mills { marks.draw_warning(pen, mill, game.round.tick) }
+  if hand.is_drawing { marks.draw_gauge(pen, game.round) }
 }

@@ -4,7 +4,10 @@ import ./rules/levels { levels }
 import ./rules/round { Round, ticks_per_second }
 import ./rules/tracks { Tracks }
 
-pub var round = Round(levels[0])
+pub type LevelIndex = Int where 0 <= it < levels.size
+
+pub var level_index: LevelIndex = 0
+pub var round = Round(levels[@level_index])
 pub var tracks = Tracks(@round)
 pub var new_mills: List<Circle> = []
 
@@ -16,8 +19,21 @@ pub var spare_ticks = 0.0
 // This goes up each time that the player starts afresh.
 pub var attempt = 0
 
+// The first level shows its hint without being asked.
+pub var shows_hint = @level_index == 0
+
+pub fn toggle_hint() { @shows_hint = not @shows_hint }
+
+pub fn open_level(index: LevelIndex) {
+  @level_index = index
+  @shows_hint = index == 0
+  start_over()
+}
+
+pub live next_level = LevelIndex.of(@level_index + 1)
+
 pub fn start_over() {
-  @round = Round(levels[0])
+  @round = Round(levels[@level_index])
   @tracks = Tracks(@round)
   @new_mills = []
   @attempt += 1
@@ -45,5 +61,5 @@ fn tick() {
   if @round.tick % ticks_per_second == 0 { @new_mills = @tracks.new_mills(@round) }
 
   // A mill drifts if it's left for long enough, so one that nobody has touched is set up again.
-  if @round.is_over() and not @round.has_begun() { @round = Round(levels[0]) }
+  if @round.is_over() and not @round.has_begun() { @round = Round(levels[@level_index]) }
 }

@@ -37,7 +37,10 @@ pub fn color(tab: BrowserTab, x: Int, y: Int) -> TestColor {
 
 pub fn has_scent(tab: BrowserTab, x: Int, y: Int) -> Bool {
   wait(200ms)
-  color(tab, x, y).a > 90
+  tint = color(tab, x, y)
+
+  // The hint is pure white.
+  tint.a > 90 and tint.r < 255
 }
 
 // The scoreboard's home, marching, drops and time.

@@ -16,6 +16,7 @@ p { margin: 0 }
 .goals .met :global(svg) { color: var(--amber); fill: currentColor }
 
 .buttons { display: grid; grid-template-columns: 1fr 1fr; gap: 0.5rem }
+.whole-row { grid-column: 1 / -1 }
 
 .legend { display: flex; justify-content: space-between; color: var(--muted-foreground); font-size: 0.85rem }
 .legend span::before { content: "●"; margin-right: 0.35em }

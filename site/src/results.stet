@@ -45,7 +45,16 @@ pub view Results() {
       }
     </ul>
     <div class="buttons">
-      <button class="primary" on.click={game.start_over()}>
+      if game.next_level is some(next) {
+        <button
+          class="whole-row"
+          class.primary={@outcome.stars() > 0}
+          on.click={game.open_level(next)}
+        >
+          "Next level"<Icon name={icons.arrow_right}/>
+        </button>
+      }
+      <button class.primary={@outcome.stars() == 0} on.click={game.start_over()}>
         <Icon name={icons.rotate_ccw}/>"Try again"
       </button>
       <button on.click={await save_picture()}><Icon name={icons.download}/>"Save picture"</button>

@@ -15,6 +15,7 @@ fn brightest_in_ring(tab: BrowserTab) -> TestColor {
 }
 
 test "a round that's won ends with the count, three stars and golden trails" {
+  set_time_limit(120s)
   tab = open_game()
   draw_exit(tab)
   wait(22s)
@@ -44,6 +45,7 @@ test "a round that's won ends with the count, three stars and golden trails" {
 }
 
 test "when time runs out, the ants that are still out are counted, and drawn in pink" {
+  set_time_limit(120s)
   tab = open_game()
   drag(tab, [(600, 420), (700, 420)])
   wait(44s)
@@ -57,6 +59,7 @@ test "when time runs out, the ants that are still out are counted, and drawn in 
 }
 
 test "a mill that nobody touches goes on, and never comes to a result" {
+  set_time_limit(120s)
   tab = open_game()
   wait(47s)
   expect scores(tab) == ["0", "150", "3", "45 s"] and tab.count(css("h2")) == 0

@@ -21,7 +21,8 @@ pub fn draw(pen: Pen, level: Level) {
     fill_shape(pen, root, "rgb(0 0 0 / 0.35)", grow: 3.0, shift: 5.0)
   }
 
-  for root in level.roots { draw_root(pen, root, edit rng) }
+  // A level lists a root before its branches, whose ends it has to cover.
+  for root in reverse level.roots { draw_root(pen, root, edit rng) }
   draw_nest(pen, level.nest, edit rng)
   draw_shade(pen)
 }
@@ -82,9 +83,9 @@ fn draw_puddle(pen: Pen, puddle: Shape, edit rng: Rng) {
   }
 
   fill_shape(pen, puddle, "#4a6c86", grow: 1.0, shift: 0.8)
-  fill_shape(pen, puddle, "#1b3650")
+  fill_shape(pen, puddle, "#182e42")
   for depth in 1..=10 {
-    fill_shape(pen, puddle, "rgb(52 104 160 / 0.08)", grow: F64(depth) * -4.0)
+    fill_shape(pen, puddle, "rgb(52 100 146 / 0.06)", grow: F64(depth) * -4.0)
   }
 
   for i, slice in puddle.slices() {

@@ -40,11 +40,14 @@ fn draw_obstacles(pen: Pen, round: Round) {
 // Light adds up, so a path that many ants took burns brighter than one that a stray did.
 fn draw_paths(pen: Pen, round: Round, tracks: Tracks) {
   lost = Set.of(round.world.marching.map(ant => ant.id))
+
+  // A few strays are drawn more boldly than a crowd, or they'd hardly show.
+  lost_opacity = (14.0 / F64(max(lost.size, 1))).clamp(0.25, 0.8)
   pen.global_composite_operation = :screen
   for id, path in tracks.paths {
-    rgb = if lost.has(id) { "225 50 130" } else { "255 120 40" }
+    (rgb, opacity) = if lost.has(id) { ("235 60 140", lost_opacity) } else { ("255 120 40", 0.3) }
     line(pen, path, "rgb({rgb} / 0.006)", 18.0)
-    line(pen, path, "rgb({rgb} / 0.26)", 0.6)
+    line(pen, path, "rgb({rgb} / {opacity})", 0.7)
   }
 
   pen.global_composite_operation = :source_over

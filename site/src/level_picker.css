@@ -1,0 +1,19 @@
+nav { grid-area: levels; display: grid; gap: 0.4rem }
+
+p { margin: 0; font-family: var(--font-heading); font-size: 1.25rem }
+p span { margin-right: 0.2em; color: var(--muted-foreground) }
+
+.levels { display: grid; grid-auto-flow: column; grid-auto-columns: 1fr; gap: 0.25rem }
+
+button {
+  flex-direction: column;
+  gap: 0;
+  min-width: 0;
+  height: 2.6rem;
+  padding: 0;
+  background: var(--panel);
+  line-height: 1.2;
+}
+
+button:hover { background: #332a21 }
+button[aria-current=true] { background: #3d2c17; box-shadow: inset 0 0 0 1.5px var(--amber) }

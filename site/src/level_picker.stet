@@ -1,0 +1,20 @@
+// A button for each level, under the name of the one that's open.
+import ./game
+import ./rules/levels { levels }
+
+pub view LevelPicker() {
+  <nav aria-label="Levels">
+    <p id="level"><span>"Level {game.level_index + 1}"</span>" "{game.round.level.name}</p>
+    <div class="levels">
+      for index, level in levels key index {
+        <button
+          aria-label="Level {index + 1}, {level.name}"
+          aria-current={index == game.level_index}
+          on.click={game.open_level(index)}
+        >
+          "{index + 1}"
+        </button>
+      }
+    </div>
+  </nav>
+}
