@@ -1,12 +1,14 @@
 // The round that's on the screen, and the clock that drives it.
 import ./rules/geometry { Circle, Point }
 import ./rules/levels { levels }
+import ./rules/outcome { outcome_of }
 import ./rules/round { Round, ticks_per_second }
 import ./rules/tracks { Tracks }
+import ./saved
 
 pub type LevelIndex = Int where 0 <= it < levels.size
 
-pub var level_index: LevelIndex = 0
+pub var level_index = first_unwon_level()
 pub var round = Round(levels[@level_index])
 pub var tracks = Tracks(@round)
 pub var new_mills: List<Circle> = []
@@ -15,6 +17,10 @@ pub live is_finished = @round.is_over()
 
 // The part of a tick that has gone by since the last whole one.
 pub var spare_ticks = 0.0
+
+fn first_unwon_level() -> LevelIndex {
+  levels.find_where(level => saved.best(level).stars == 0) else 0
+}
 
 // This goes up each time that the player starts afresh.
 pub var attempt = 0
@@ -60,6 +66,11 @@ fn tick() {
   @tracks.record(@round)
   if @round.tick % ticks_per_second == 0 { @new_mills = @tracks.new_mills(@round) }
 
-  // A mill drifts if it's left for long enough, so one that nobody has touched is set up again.
-  if @round.is_over() and not @round.has_begun() { @round = Round(levels[@level_index]) }
+  if not @round.is_over() { return }
+  if @round.has_begun() {
+    saved.record(@round.level, outcome_of(@round))
+  } else {
+    // A mill drifts if it's left for long enough, so one that nobody has touched is set up again.
+    @round = Round(levels[@level_index])
+  }
 }

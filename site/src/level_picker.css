@@ -17,3 +17,6 @@ button {
 
 button:hover { background: #332a21 }
 button[aria-current=true] { background: #3d2c17; box-shadow: inset 0 0 0 1.5px var(--amber) }
+
+small { color: #54493f; font-size: 0.55rem }
+small b { color: var(--amber); font-weight: inherit }

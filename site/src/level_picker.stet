@@ -1,18 +1,22 @@
 // A button for each level, under the name of the one that's open.
 import ./game
 import ./rules/levels { levels }
+import ./saved
 
 pub view LevelPicker() {
   <nav aria-label="Levels">
     <p id="level"><span>"Level {game.level_index + 1}"</span>" "{game.round.level.name}</p>
     <div class="levels">
       for index, level in levels key index {
+        stars = saved.best(level).stars
         <button
+          title="{level.name}: {stars} of 3 stars"
           aria-label="Level {index + 1}, {level.name}"
           aria-current={index == game.level_index}
           on.click={game.open_level(index)}
         >
           "{index + 1}"
+          <small><b>{"★".repeat(stars)}</b>{"★".repeat(3 - stars)}</small>
         </button>
       }
     </div>

@@ -6,6 +6,7 @@ import widgets/toasts
 import ./draw/trails
 import ./game
 import ./rules/outcome { Goal, outcome_of }
+import ./saved
 import ./still { keep_painted }
 
 pub view TrailPicture() {
@@ -21,6 +22,7 @@ pub view TrailPicture() {
 
 pub view Results() {
   live outcome = outcome_of(game.round)
+  live best = saved.best(game.round.level).home
 
   <section class="results" aria-label="Results">
     <h2 tabindex="-1" autofocus>{@outcome.headline()}</h2>
@@ -32,6 +34,7 @@ pub view Results() {
       } else {
         "Time ran out, and they had started another mill."
       }
+      if @best > @outcome.home { " Your best is {@best}." }
     </p>
     <ul class="goals">
       for goal in Goal.all {

@@ -1,0 +1,35 @@
+import test_tabs { BrowserTab, css, wait }
+
+import ./player { drag, draw_exit, open_game }
+
+with test_tabs
+
+fn stars(tab: BrowserTab) -> List<Int> {
+  tab.texts(css(".levels b")).map(text => text.char_count())
+}
+
+test "stars outlast a reload and a worse round, and the page opens at the next level to win" {
+  set_time_limit(120s)
+  tab = open_game()
+  expect stars(tab).sum() == 0
+  draw_exit(tab)
+  wait(20s)
+  expect stars(tab)[0] == 3 and stars(tab).sum() == 3
+
+  tab.reload()
+  expect tab.texts(css("#level")) == ["Level 2 Round the Root"]
+  tab.click("Level 1, The Ring")
+  drag(tab, [(600, 420), (700, 420)])
+  wait(46s)
+  expect tab.texts(css("#summary")) == ["Time ran out with 150 still marching. Your best is 150."]
+  expect stars(tab)[0] == 3
+}
+
+test "saved progress that makes no sense is set aside" {
+  tab = open_game()
+  tab.store(:local, "ant-mill.progress", `{"bests":{"The Ring":{"stars":2,"home":140}}}`)
+  expect stars(tab).sum() == 2
+  tab.store(:local, "ant-mill.progress", `{"bests":{"The Ring":{"stars":9,"home":140}}}`)
+  tab.reload()
+  expect stars(tab).sum() == 0 and tab.texts(css("#level")) == ["Level 1 The Ring"]
+}
