@@ -47,15 +47,6 @@ h1 { margin: 0; font-size: 2.1rem }
 
 .advice.alarm { border-color: var(--alarm); color: var(--alarm); font-weight: 600 }
 
-.controls {
-  grid-area: controls;
-  display: grid;
-  grid-template-columns: 1fr 1fr;
-  gap: 0.5rem;
-}
-
-.controls [aria-pressed=true] { background: #17413d; color: #c9fff8 }
-
 /* The field is as large as it can be while it keeps its shape. */
 .stage {
   grid-area: stage;
@@ -80,3 +71,5 @@ h1 { margin: 0; font-size: 2.1rem }
   cursor: crosshair;
   touch-action: none;
 }
+
+.field:has(:focus-visible) { outline: 2px solid var(--amber) }

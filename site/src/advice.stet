@@ -1,9 +1,16 @@
 // One line that says what's going on, or what to do next.
+import ./cursor
 import ./game
 
 live has_new_mill = not game.new_mills.is_empty()
 
-live advice: Text = if @has_new_mill {
+live advice: Text = if cursor.start is not none {
+  "Move to where the stroke should end, and press Enter. Escape cancels it."
+} else if cursor.place is not none and not game.round.has_begun() {
+  "Move with the arrows, or finely with Shift. Press Enter where the stroke should start."
+} else if game.is_paused {
+  if game.round.drops_left() > 0 { "Paused. You can still draw." } else { "Paused." }
+} else if @has_new_mill {
   "They've started another mill!"
 } else if not game.round.has_begun() {
   game.round.level.advice

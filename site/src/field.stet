@@ -1,6 +1,7 @@
 // The field on the page: a canvas of scenery, under one that's redrawn at every frame.
 import browser
 
+import ./cursor
 import ./draw/ants { AntSheet }
 import ./draw/brush { Pen }
 import ./draw/camera { camera_for, sharpen }
@@ -10,6 +11,8 @@ import ./draw/marks
 import ./game
 import ./hand
 import ./still { keep_painted }
+
+var is_turned = false
 
 pub view Field() {
   <div class="field">
@@ -21,8 +24,11 @@ pub view Field() {
     ></canvas>
     <canvas
       id="ants"
-      role="img"
-      aria-label="The forest floor"
+      role="application"
+      aria-label="The forest floor. Move with the arrow keys, and press Enter at each end of a stroke."
+      tabindex="0"
+      on.keydown={cursor.press_key(event, @is_turned)}
+      on.blur={cursor.cancel()}
       on.mount={await animate(element)}
       on.pointerdown={hand.press(event)}
       on.pointermove={hand.move(event)}
@@ -36,7 +42,10 @@ fn animate(canvas: HTMLCanvasElement) {
   pen = canvas.get_context("2d") else return
   haze = Haze() else return
   sheet = AntSheet() else return
-  ResizeObserver(_ => sharpen(canvas)).observe(canvas)
+  ResizeObserver(_ => {
+    sharpen(canvas)
+    @is_turned = camera_for(canvas).is_turned()
+  }).observe(canvas)
 
   var last_frame = await Window.next_frame()
   loop {
@@ -57,5 +66,6 @@ fn draw_frame(pen: Pen, haze: Haze, sheet: AntSheet) {
   sheet.draw_marching(pen, game.round, game.spare_ticks)
   if game.shows_hint { guides.draw_hint(pen, game.round) }
   for mill in game.new_mills { marks.draw_warning(pen, mill, game.round.tick) }
+  if cursor.place is some(place) { marks.draw_cursor(pen, place, cursor.start) }
   if hand.is_drawing { marks.draw_gauge(pen, game.round) }
 }

@@ -25,6 +25,14 @@ fn first_unwon_level() -> LevelIndex {
 // This goes up each time that the player starts afresh.
 pub var attempt = 0
 
+// The player can still draw while the round is paused.
+pub var is_paused = false
+pub var is_fast = false
+
+pub fn toggle_pause() { @is_paused = not @is_paused }
+
+pub fn toggle_fast() { @is_fast = not @is_fast }
+
 // The first level shows its hint without being asked.
 pub var shows_hint = @level_index == 0
 
@@ -42,6 +50,8 @@ pub fn start_over() {
   @round = Round(levels[@level_index])
   @tracks = Tracks(@round)
   @new_mills = []
+  @is_paused = false
+  @is_fast = false
   @attempt += 1
 }
 
@@ -54,7 +64,9 @@ const longest_frame = 250.0
 
 // Runs as many whole ticks as the time allows, so that the frame rate can't change a result.
 pub fn pass_time(milliseconds: F64) {
-  @spare_ticks += milliseconds.clamp(0.0, longest_frame) * F64(ticks_per_second) / 1000.0
+  if @is_paused { return }
+  rate = F64(ticks_per_second) * (if @is_fast { 4.0 } else { 1.0 })
+  @spare_ticks += milliseconds.clamp(0.0, longest_frame) * rate / 1000.0
   while @spare_ticks >= 1.0 {
     @spare_ticks -= 1.0
     if not @round.is_over() { tick() }

@@ -2,13 +2,10 @@
 import ./draw/camera { Camera }
 import ./game
 import ./rules/geometry { Point }
-import ./rules/stroke { dab_spacing }
+import ./rules/stroke { shortest_stroke }
 
 // Only the pointer that began a stroke can carry it on, so a second finger does nothing.
 type Grip = lifted | pressed(pointer: Int, at: Point) | drawing(pointer: Int)
-
-// A press has to move this far before it costs a drop, so that a stray click is free.
-const slack = 2 * dab_spacing
 
 var grip = Grip.lifted
 
@@ -27,7 +24,9 @@ pub fn press(event: PointerEvent) {
 
 pub fn move(event: PointerEvent) {
   place = place_of(event)
-  if @grip is :pressed(pointer, start) and pointer == event.id and start.distance(place) >= slack {
+  if @grip is :pressed(pointer, start)
+      and pointer == event.id
+      and start.distance(place) >= shortest_stroke {
     @grip = if game.begin_stroke(start) { :drawing(pointer) } else { :lifted }
   }
 

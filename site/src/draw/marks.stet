@@ -2,9 +2,9 @@
 import browser
 import math { pi, tau }
 
-import ../rules/geometry { Circle }
+import ../rules/geometry { Circle, Point }
 import ../rules/round { Round, ticks_per_second }
-import ../rules/stroke { Dab, dabs_per_stroke }
+import ../rules/stroke { Dab, dabs_per_stroke, toward }
 import ./brush { Pen, disc }
 
 // The player's dabs sparkle for about as long as their scent stays strong.
@@ -41,4 +41,18 @@ pub fn draw_warning(pen: Pen, mill: Circle, tick: Int) {
   pen.set_line_dash([3.0, 9.0])
   brush.ring(pen, mill.center, F64(mill.radius) + 28.0, "rgb(255 110 96 / {pulse})", 3.0)
   pen.set_line_dash(List<F64>())
+}
+
+// The keyboard's cursor, and as much of the way from `start` as one drop would cover.
+pub fn draw_cursor(pen: Pen, place: Point, start: Point?) {
+  brush.ring(pen, place, 9.0, "white", 2.5)
+  var tip = start else return
+  var points: List<Point> = [tip]
+  while points.size < dabs_per_stroke {
+    tip = toward(tip, place) else break
+    points.push(tip)
+  }
+
+  brush.line(pen, points, "rgb(220 255 250 / 0.6)", 3.0)
+  brush.ring(pen, points[0], 3.0, "white", 3.0)
 }

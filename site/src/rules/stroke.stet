@@ -4,6 +4,9 @@ import ./geometry { Point, point }
 pub const dabs_per_stroke = 26
 pub const dab_spacing = 8
 
+// A gesture has to be this long before it costs a drop, so that a stray click is free.
+pub const shortest_stroke = 2 * dab_spacing
+
 // Which dab of its stroke this is. A stroke begins with step 0.
 pub type Step = Int where 0 <= it < dabs_per_stroke
 

@@ -1,0 +1,51 @@
+// The buttons that run a round, and the keys that do the same.
+import icons { Icon }
+import widgets/shortcuts { Command }
+
+import ./game
+
+type Control = pause | fast | restart | hint
+
+const commands: List<Command<Control>> = [
+  Command { id: :pause, label: "Pause", keys: "p" },
+  Command { id: :fast, label: "Fast", keys: "f" },
+  Command { id: :restart, label: "Restart", keys: "r" },
+  Command { id: :hint, label: "Hint", keys: "h" },
+]
+
+var listener = shortcuts.Listener()
+
+pub fn press_key(event: KeyEvent) {
+  if not event.repeat and @listener.press(event, commands) is some(control) { run(control) }
+}
+
+fn run(control: Control) {
+  match control {
+    :pause => game.toggle_pause()
+    :fast => game.toggle_fast()
+    :restart => game.start_over()
+    :hint => game.toggle_hint()
+  }
+}
+
+pub view Controls() {
+  <div class="controls">
+    <Button control={:pause} icon={icons.pause} is_on={game.is_paused}/>
+    <Button control={:fast} icon={icons.fast_forward} is_on={game.is_fast}/>
+    <Button control={:restart} icon={icons.rotate_ccw}/>
+    <Button control={:hint} icon={icons.lightbulb} is_on={game.shows_hint}/>
+  </div>
+}
+
+view Button(control: Control, icon: icons.Drawing, is_on: Bool? = none) {
+  command = commands.first_where(it => it.id == control) else return
+
+  <button
+    aria-label={command.label}
+    aria-pressed={is_on}
+    aria-keyshortcuts={command.keys}
+    on.click={run(control)}
+  >
+    <Icon name={icon}/>{command.label}<kbd>{command.keys.upper_ascii()}</kbd>
+  </button>
+}

@@ -1,0 +1,56 @@
+// Drawing by keyboard. The arrows move a cursor, and Enter marks a stroke's start and then its end.
+import ./game
+import ./rules/geometry { Point, field_height, field_width, point }
+import ./rules/stroke { shortest_stroke }
+
+// The cursor only shows once a key has been used.
+pub var place: Point? = none
+pub var start: Point? = none
+
+task put_away {
+  restart on game.attempt, game.is_finished
+
+  cancel()
+}
+
+pub fn cancel() {
+  @place = none
+  @start = none
+}
+
+// `is_turned` says that the field is on its side, so that the arrows still match the screen.
+pub fn press_key(event: KeyEvent, is_turned: Bool) {
+  if event.ctrl or event.alt or event.meta { return }
+  step = if event.shift { 3 } else { 15 }
+  match event.key {
+    "ArrowLeft" => move_by(-step, 0, is_turned)
+    "ArrowRight" => move_by(step, 0, is_turned)
+    "ArrowUp" => move_by(0, -step, is_turned)
+    "ArrowDown" => move_by(0, step, is_turned)
+    "Enter" | " " => if not event.repeat { mark() }
+    "Escape" => cancel()
+    else => return
+  }
+
+  event.prevent_default()
+}
+
+fn current_place() -> Point { @place else game.round.level.mills[0].ring.center }
+
+fn move_by(right: Int, down: Int, is_turned: Bool) {
+  (x, y) = if is_turned { (down, -right) } else { (right, down) }
+  from = current_place()
+  @place = point((from.x + x).clamp(0, field_width - 1), (from.y + y).clamp(0, field_height - 1))
+}
+
+fn mark() {
+  here = current_place()
+  @place = here
+  if @start.take() is some(from) {
+    if from.distance(here) >= shortest_stroke and game.begin_stroke(from) {
+      game.extend_stroke(here)
+    }
+  } else if game.round.drops_left() > 0 {
+    @start = here
+  }
+}

@@ -1,0 +1,41 @@
+import test_tabs { BrowserTab, css, wait }
+
+import ./player { figure, has_scent, open_game }
+
+with test_tabs
+
+fn press_times(tab: BrowserTab, key: Str, times: Int) {
+  for _ in 0..times { tab.press(key) }
+}
+
+test "a round can be won by keyboard alone" {
+  set_time_limit(120s)
+  tab = open_game()
+  tab.focus(css("#ants"))
+  press_times(tab, "up", 7)
+  tab.press("enter")
+  press_times(tab, "right", 14)
+  press_times(tab, "up", 2)
+  expect figure(tab, "drops") == 3
+  tab.press("enter")
+  expect figure(tab, "drops") == 2 and has_scent(tab, 480, 280)
+  wait(20s)
+  expect tab.texts(css("h2")) == ["All 150 ants are home!"] and tab.is_focused(css("h2"))
+}
+
+test "a stroke that's canceled, or that ends where it starts, costs nothing" {
+  tab = open_game()
+  tab.focus(css("#ants"))
+  press_times(tab, "enter", 3)
+  press_times(tab, "right", 3)
+  tab.press("escape")
+  press_times(tab, "down", 3)
+  tab.press("enter")
+  expect figure(tab, "drops") == 3
+
+  // A restart forgets the start that was just marked.
+  tab.press("r")
+  press_times(tab, "left", 3)
+  tab.press("enter")
+  expect figure(tab, "drops") == 3
+}
