@@ -9,7 +9,9 @@ live advice: Text = if cursor.start is not none {
 } else if cursor.place is not none and not game.round.has_begun() {
   "Move with the arrows, or finely with Shift. Press Enter where the stroke should start."
 } else if game.is_paused {
-  if game.round.drops_left() > 0 { "Paused. You can still draw." } else { "Paused." }
+  if game.can_draw { "Paused. You can still draw." } else { "Paused." }
+} else if game.is_replay {
+  "This is a replay, with the same strokes at the same ticks. Press Restart to try it yourself."
 } else if @has_new_mill {
   "They've started another mill!"
 } else if not game.round.has_begun() {

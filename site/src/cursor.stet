@@ -50,7 +50,7 @@ fn mark() {
     if from.distance(here) >= shortest_stroke and game.begin_stroke(from) {
       game.extend_stroke(here)
     }
-  } else if game.round.drops_left() > 0 {
+  } else if game.can_draw {
     @start = here
   }
 }

@@ -1,40 +1,45 @@
 // The round that's on the screen, and the clock that drives it.
 import ./rules/geometry { Circle, Point }
-import ./rules/levels { levels }
+import ./rules/levels { LevelIndex, levels }
 import ./rules/outcome { outcome_of }
+import ./rules/recording { Recording }
 import ./rules/round { Round, ticks_per_second }
 import ./rules/tracks { Tracks }
 import ./saved
-
-pub type LevelIndex = Int where 0 <= it < levels.size
 
 pub var level_index = first_unwon_level()
 pub var round = Round(levels[@level_index])
 pub var tracks = Tracks(@round)
 pub var new_mills: List<Circle> = []
 
-pub live is_finished = @round.is_over()
+// In a replay, this draws the strokes in place of the player.
+var script: Recording? = none
 
 // The part of a tick that has gone by since the last whole one.
 pub var spare_ticks = 0.0
 
-fn first_unwon_level() -> LevelIndex {
-  levels.find_where(level => saved.best(level).stars == 0) else 0
-}
-
-// This goes up each time that the player starts afresh.
+// This goes up each time that a round starts afresh.
 pub var attempt = 0
 
 // The player can still draw while the round is paused.
 pub var is_paused = false
 pub var is_fast = false
 
+// The first level shows its hint without being asked.
+pub var shows_hint = @level_index == 0
+
+pub live is_finished = @round.is_over()
+pub live is_replay = @script is not none
+pub live can_draw = not @is_replay and @round.drops_left() > 0
+pub live next_level = LevelIndex.of(@level_index + 1)
+
+fn first_unwon_level() -> LevelIndex {
+  levels.find_where(level => saved.best(level).stars == 0) else 0
+}
+
 pub fn toggle_pause() { @is_paused = not @is_paused }
 
 pub fn toggle_fast() { @is_fast = not @is_fast }
-
-// The first level shows its hint without being asked.
-pub var shows_hint = @level_index == 0
 
 pub fn toggle_hint() { @shows_hint = not @shows_hint }
 
@@ -44,18 +49,26 @@ pub fn open_level(index: LevelIndex) {
   start_over()
 }
 
-pub live next_level = LevelIndex.of(@level_index + 1)
-
 pub fn start_over() {
   @round = Round(levels[@level_index])
   @tracks = Tracks(@round)
   @new_mills = []
+  @script = none
   @is_paused = false
   @is_fast = false
   @attempt += 1
 }
 
-pub fn begin_stroke(place: Point) -> Bool { @round.begin_stroke(place) }
+pub fn recording() -> Recording { Recording { level: @level_index, dabs: @round.dabs } }
+
+pub fn watch(take script: Recording) {
+  open_level(script.level)
+  @shows_hint = false
+  script.lay_due(edit @round)
+  @script = script
+}
+
+pub fn begin_stroke(place: Point) -> Bool { @can_draw and @round.begin_stroke(place) }
 
 pub fn extend_stroke(target: Point) { @round.extend_stroke(target) }
 
@@ -65,24 +78,35 @@ const longest_frame = 250.0
 // Runs as many whole ticks as the time allows, so that the frame rate can't change a result.
 pub fn pass_time(milliseconds: F64) {
   if @is_paused { return }
-  rate = F64(ticks_per_second) * (if @is_fast { 4.0 } else { 1.0 })
-  @spare_ticks += milliseconds.clamp(0.0, longest_frame) * rate / 1000.0
+  skip_ahead()
+  seconds = milliseconds.clamp(0.0, longest_frame) / 1000.0
+  @spare_ticks += seconds * F64(ticks_per_second) * (if @is_fast { 4.0 } else { 1.0 })
   while @spare_ticks >= 1.0 {
     @spare_ticks -= 1.0
     if not @round.is_over() { tick() }
   }
 }
 
+// A replay hurries through the wait for its first stroke, a little at each frame.
+fn skip_ahead() {
+  for _ in 0..60 {
+    if @script is some(script) and script.is_early(@round) { tick() } else { return }
+  }
+}
+
 fn tick() {
   @round.advance()
   @tracks.record(@round)
+  if @script is some(script) { script.lay_due(edit @round) }
   if @round.tick % ticks_per_second == 0 { @new_mills = @tracks.new_mills(@round) }
+  if @round.is_over() { finish() }
+}
 
-  if not @round.is_over() { return }
-  if @round.has_begun() {
-    saved.record(@round.level, outcome_of(@round))
-  } else {
+fn finish() {
+  if not @round.has_begun() {
     // A mill drifts if it's left for long enough, so one that nobody has touched is set up again.
     @round = Round(levels[@level_index])
+  } else if not @is_replay {
+    saved.record(@round.level, outcome_of(@round))
   }
 }

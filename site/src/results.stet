@@ -7,6 +7,7 @@ import ./draw/trails
 import ./game
 import ./rules/outcome { Goal, outcome_of }
 import ./saved
+import ./sharing
 import ./still { keep_painted }
 
 pub view TrailPicture() {
@@ -58,8 +59,12 @@ pub view Results() {
         </button>
       }
       <button class.primary={@outcome.stars() == 0} on.click={game.start_over()}>
-        <Icon name={icons.rotate_ccw}/>"Try again"
+        <Icon name={icons.rotate_ccw}/>if game.is_replay { "Try it yourself" } else { "Try again" }
       </button>
+      <button on.click={game.watch(game.recording())}>
+        <Icon name={icons.play}/>"Watch replay"
+      </button>
+      <button on.click={await sharing.copy_link()}><Icon name={icons.link}/>"Copy link"</button>
       <button on.click={await save_picture()}><Icon name={icons.download}/>"Save picture"</button>
     </div>
     <p class="legend">

@@ -16,6 +16,8 @@ pub const levels: List<Level> = [
   the_great_march,
 ]
 
+pub type LevelIndex = Int where 0 <= it < levels.size
+
 fn path(points: [(Int, Int)]) -> List<Point> { points.map(((x, y)) => point(x, y)) }
 
 const the_ring = Level {

@@ -1,0 +1,57 @@
+import test_tabs { BrowserTab, css, role, wait }
+
+import ./player { drag, draw_exit, figure, open_game, point_to, scores }
+
+with test_tabs
+
+// The figures, and a row of the picture's pixels across the highway.
+fn ending(tab: BrowserTab) -> Text {
+  wait(200ms)
+  pixels = List.filled_by(12, i => tab.color_at(css("#trails"), 520.0, 240.0 + 4.0 * F64(i)).r)
+  expect pixels.any(red => red > 100)
+  "{scores(tab).join(" ")} {pixels.map(red => "{red}").join(" ")}"
+}
+
+test "a replay and a link end just as the round did, whatever the frame rate, and earn no stars" {
+  set_time_limit(180s)
+  tab = open_game()
+  wait(3s)
+  point_to(tab, 318, 301)
+  tab.pointer_down()
+  for x in [380, 450, 520] {
+    point_to(tab, x, 285)
+    wait(400ms)
+  }
+
+  tab.pointer_up()
+  wait(22s)
+  played = ending(tab)
+
+  tab.click("Watch replay")
+  expect tab.texts(role(:status))[0].starts_with("This is a replay")
+  drag(tab, [(600, 420), (700, 420)])
+  tab.click("Fast")
+  wait(7s)
+  expect ending(tab) == played
+
+  tab.click("Copy link")
+  link = tab.copied() else panic("nothing was copied")
+  friend = test_tabs.open_blank_tab(browser: "friend")
+  friend.set_frame_rate(7)
+  friend.visit("/?{link.cut('?').1 else ""}")
+  wait(24s)
+  expect ending(friend) == played
+  expect friend.texts(css(".levels b")).join("") == ""
+
+  friend.click("Try it yourself")
+  expect not friend.address().contains("replay")
+  draw_exit(friend)
+  expect figure(friend, "drops") == 2
+}
+
+test "a damaged link says so, and the game can still be played" {
+  tab = open_game("/?replay=AQIDBA")
+  expect tab.is_visible("That replay link is damaged, or from another version of the game.")
+  draw_exit(tab)
+  expect figure(tab, "drops") == 2
+}
