@@ -32,8 +32,9 @@ body { background: var(--night) }
   background: none;
 }
 
-.game > header { grid-area: header }
-.game > header p { margin: 0.4rem 0 0; color: var(--muted-foreground) }
+.game > header { grid-area: header; display: grid; grid-template-columns: 1fr auto; align-items: center }
+.game > header button { background: none }
+.game > header p { grid-column: 1 / -1; margin: 0.4rem 0 0; color: var(--muted-foreground) }
 h1, h2 { font-family: var(--font-heading) }
 h1 { margin: 0; font-size: 2.1rem }
 

@@ -7,11 +7,20 @@ import ./game
 import ./level_picker { LevelPicker }
 import ./results { Results, TrailPicture }
 import ./scoreboard { Scoreboard }
+import ./sound { SoundSwitch }
 
 view Page() {
-  <main class="game dark" on.keydown={controls.press_key(event)}>
+  <main
+    class="game dark"
+    on.pointerup={sound.wake()}
+    on.keydown={
+      sound.wake()
+      controls.press_key(event)
+    }
+  >
     <header>
       <h1>"Break the Ant Mill"</h1>
+      <SoundSwitch/>
       <p>"Each ant is following the one in front, and none of them is going home."</p>
     </header>
     <LevelPicker/>
