@@ -11,22 +11,22 @@
   --alarm: #ff7a6b;
 }
 
-body { background: var(--night) }
+body { display: grid; min-height: 100dvh; background: var(--night) }
 
+/* The panel's top stays put when the results replace the controls. */
 .game {
   display: grid;
   grid-template:
-    ". stage" 1fr
     "header stage"
     "levels stage"
     "score stage"
     "advice stage"
-    "controls stage"
-    ". stage" 1fr
+    "controls stage" 1fr
     / 19rem minmax(0, 1fr);
+  align-items: start;
   gap: 1rem 1.5rem;
-  height: 100dvh;
-  max-width: calc(133dvh + 22rem);
+  width: 100%;
+  max-width: calc((100dvh - 2.5rem) * 4 / 3 + 23rem);
   margin: auto;
   padding: 1.25rem;
   background: none;
@@ -48,17 +48,10 @@ h1 { margin: 0; font-size: 2.1rem }
 
 .advice.alarm { border-color: var(--alarm); color: var(--alarm); font-weight: 600 }
 
-/* The field is as large as it can be while it keeps its shape. */
-.stage {
-  grid-area: stage;
-  container-type: size;
-  display: grid;
-  place-items: center;
-}
+.stage { grid-area: stage; position: sticky; top: 1.25rem }
 
 .field {
   position: relative;
-  width: min(100cqw, 100cqh * 4 / 3);
   aspect-ratio: 4 / 3;
   border-radius: 14px;
   overflow: hidden;
@@ -74,3 +67,32 @@ h1 { margin: 0; font-size: 2.1rem }
 }
 
 .field:has(:focus-visible) { outline: 2px solid var(--amber) }
+
+/* On an upright screen the panel's parts go above and below the field. */
+@media (orientation: portrait) {
+  .game {
+    grid-template: "header" "levels" "score" "stage" "advice" "controls" / minmax(0, 1fr);
+    gap: 0.5rem;
+    max-width: none;
+    margin: 0;
+    padding: 0.4rem 0.6rem 0.8rem;
+    align-content: start;
+  }
+
+  .game > header p { display: none }
+  h1 { font-size: 1.4rem }
+  .advice { min-height: 3em }
+  .stage { position: static }
+}
+
+/* On a phone the field is turned on its side, to be as large as it can. */
+@media (orientation: portrait) and (max-width: 600px) {
+  .field { aspect-ratio: 3 / 4; width: min(100%, max(17rem, (100dvh - 19.5rem) * 3 / 4)); margin: auto }
+}
+
+@media (orientation: landscape) and (max-height: 560px) {
+  .game { gap: 0.5rem 1rem; max-width: calc((100dvh - 1rem) * 4 / 3 + 21rem); padding: 0.5rem }
+  .game > header p { display: none }
+  h1 { font-size: 1.4rem }
+  .stage { top: 0.5rem }
+}

@@ -31,3 +31,11 @@ p { margin: 0 }
 }
 
 @keyframes develop { from { opacity: 0.2 } }
+
+/* On a phone the buttons come first, so that they show without scrolling. */
+@media (orientation: portrait) and (max-width: 600px) {
+  .results { gap: 0.5rem }
+  h2 { font-size: 1.2rem }
+  .goals, .legend { order: 1 }
+  .picture { max-width: max(13rem, (100dvh - 24rem) * 3 / 4) }
+}
