@@ -21,7 +21,8 @@ body { display: grid; min-height: 100dvh; background: var(--night) }
     "levels stage"
     "score stage"
     "advice stage"
-    "controls stage" 1fr
+    "controls stage"
+    "notes stage" 1fr
     / 19rem minmax(0, 1fr);
   align-items: start;
   gap: 1rem 1.5rem;
@@ -71,7 +72,7 @@ h1 { margin: 0; font-size: 2.1rem }
 /* On an upright screen the panel's parts go above and below the field. */
 @media (orientation: portrait) {
   .game {
-    grid-template: "header" "levels" "score" "stage" "advice" "controls" / minmax(0, 1fr);
+    grid-template: "header" "levels" "score" "stage" "advice" "controls" "notes" / minmax(0, 1fr);
     gap: 0.5rem;
     max-width: none;
     margin: 0;

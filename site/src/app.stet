@@ -5,6 +5,7 @@ import ./controls { Controls }
 import ./field { Field }
 import ./game
 import ./level_picker { LevelPicker }
+import ./notes { Notes }
 import ./results { Results, TrailPicture }
 import ./scoreboard { Scoreboard }
 import ./sound { SoundSwitch }
@@ -33,6 +34,7 @@ view Page() {
     } else {
       <Advice/>
       <Controls/>
+      <Notes/>
     }
     <toasts.ToastList/>
   </main>

@@ -1,5 +1,5 @@
 .results {
-  grid-area: advice / advice / controls / controls;
+  grid-area: advice / advice / notes / notes;
   display: grid;
   gap: 0.7rem;
   align-content: start;

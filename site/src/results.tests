@@ -21,7 +21,7 @@ test "a round that's won ends with the count, three stars and golden trails" {
   wait(22s)
   expect tab.texts(css("h2")) == ["All 150 ants are home!"]
   seconds_left = scores(tab)[3].cut(' ').0.to_int() else panic("the time isn't a number")
-  expect tab.texts(css("#summary")) == ["It took them {46 - seconds_left} seconds."]
+  expect tab.texts(css("#summary")) == ["It took them {45 - seconds_left} seconds."]
   expect tab.count(css(".goals .met")) == 3
 
   ring = brightest_in_ring(tab)

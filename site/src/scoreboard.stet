@@ -22,6 +22,6 @@ pub view Scoreboard() {
         }
       </dd>
     </div>
-    <div class.urgent={@seconds <= 10}><dt>"Time"</dt><dd id="time">"{@seconds} s"</dd></div>
+    <div class.urgent={@seconds <= 10}><dt>"Time left"</dt><dd id="time">"{@seconds} s"</dd></div>
   </dl>
 }

@@ -143,9 +143,11 @@ const the_hollow = Level {
   mills: [Mill { ring: circle(450, 350, 85), spin: :clockwise, ants: 125 }],
   nest: circle(800, 130, 42),
   roots: [
-    shape([(990, 400, 40), (800, 380, 32), (650, 340, 25)]),
-    shape([(650, 340, 26), (590, 220, 21), (460, 185, 15), (330, 225, 8)]),
-    shape([(650, 340, 26), (610, 470, 21), (490, 530, 15), (350, 520, 8)]),
+    shape([
+      (990, 400, 40), (800, 390, 33), (670, 335, 28), (590, 220, 21), (460, 185, 15), (330, 225, 8),
+    ]),
+    shape([(690, 350, 21), (610, 470, 21), (490, 530, 15), (350, 520, 8)]),
+    shape([(-20, 160, 30), (70, 175, 20), (125, 230, 13), (130, 290, 7)]),
   ],
   puddles: [
     shape([(70, 560, 36), (120, 620, 52), (210, 650, 34)]),

@@ -11,7 +11,7 @@ pub fn outcome_of(round: Round) -> Outcome {
     home: round.world.home,
     marching: round.world.marching.size,
     drops_left: round.drops_left(),
-    seconds: round.ticks_played().ceil_div(ticks_per_second),
+    seconds: round.ticks_played() / ticks_per_second,
   }
 }
 
