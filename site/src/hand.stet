@@ -18,6 +18,14 @@ task let_go {
   @grip = :lifted
 }
 
+// A button that's released in another window may never be reported.
+task let_go_on_blur {
+  loop {
+    await Window.wait_for(["blur"])
+    @grip = :lifted
+  }
+}
+
 pub fn press(event: PointerEvent) {
   if event.button == 0 and @grip == :lifted { @grip = :pressed(event.id, place_of(event)) }
 }

@@ -52,3 +52,14 @@ test "a second finger neither draws nor ends the first one's stroke" {
   tab.finger_up()
   expect figure(tab, "drops") == 2 and has_scent(tab, 690, 420) and not has_scent(tab, 650, 500)
 }
+
+test "switching to another window ends the stroke" {
+  tab = open_game()
+  point_to(tab, 600, 420)
+  tab.pointer_down()
+  point_to(tab, 640, 420)
+  tab.hide()
+  tab.show()
+  point_to(tab, 740, 420)
+  expect has_scent(tab, 620, 420) and not has_scent(tab, 700, 420)
+}
