@@ -1,6 +1,6 @@
-import test_tabs { role, wait }
+import test_tabs { css, role, wait }
 
-import ./player { drag, draw_exit, figure, has_scent, open_game, scores }
+import ./player { drag, draw_exit, figure, has_ants, has_scent, open_game, scores }
 
 with test_tabs
 
@@ -8,6 +8,7 @@ test "the first screen shows a ring of scent, and the clock waits for the player
   tab = open_game()
   wait(3s)
   expect has_scent(tab, 330, 300) and not has_scent(tab, 330, 400)
+  expect has_ants(tab, 429, 400) and not has_ants(tab, 480, 280)
   expect scores(tab) == ["0", "150", "3", "45 s"]
 }
 
@@ -17,6 +18,10 @@ test "one good stroke brings every ant home, and the counts add up all the way" 
   draw_exit(tab)
   always(() => figure(tab, "home") + figure(tab, "marching") == 150, () => wait(10s))
   expect 0 < figure(tab, "home") < 150 and scores(tab)[2..] == ["2", "35 s"]
+  expect tab.count(css(".drops svg")) == 3 and tab.count(css(".drops .spent")) == 1
+
+  // By now the ants are on the highway, and have left the far side of the ring.
+  expect has_ants(tab, 480, 280) and not has_ants(tab, 429, 400)
   wait(12s)
   expect scores(tab)[..2] == ["150", "0"]
 }

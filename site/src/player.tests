@@ -43,6 +43,13 @@ pub fn has_scent(tab: BrowserTab, x: Int, y: Int) -> Bool {
   tint.a > 90 and tint.r < 255
 }
 
+// Whether there's any amber in a small square round a place.
+pub fn has_ants(tab: BrowserTab, x: Int, y: Int) -> Bool {
+  List
+    .filled_by(36, i => color(tab, x - 12 + i % 6 * 5, y - 12 + i / 6 * 5))
+    .any(tint => tint.r > tint.b + 80)
+}
+
 // The scoreboard's home, marching, drops and time.
 pub fn scores(tab: BrowserTab) -> List<Text> { tab.texts(css("#home, #marching, #drops, #time")) }
 

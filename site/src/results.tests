@@ -1,6 +1,6 @@
 import test_tabs { BrowserTab, TestColor, becomes_true, css, wait }
 
-import ./player { drag, draw_exit, open_game, scores }
+import ./player { drag, draw_exit, figure, open_game, scores }
 
 with test_tabs
 
@@ -10,8 +10,8 @@ fn painted(tab: BrowserTab, x: Int, y: Int) -> TestColor {
 }
 
 // The ring is made of fine threads, so one pixel might fall between them.
-fn brightest_in_ring(tab: BrowserTab) -> TestColor {
-  List.filled_by(7, i => painted(tab, 330, 494 + 2 * i)).max_by(color => color.r) else never
+fn brightest_near(tab: BrowserTab, x: Int, y: Int) -> TestColor {
+  List.filled_by(7, i => painted(tab, x, y - 6 + 2 * i)).max_by(color => color.r) else never
 }
 
 test "a round that's won ends with the count, three stars and golden trails" {
@@ -24,7 +24,7 @@ test "a round that's won ends with the count, three stars and golden trails" {
   expect tab.texts(css("#summary")) == ["It took them {45 - seconds_left} seconds."]
   expect tab.count(css(".goals .met")) == 3
 
-  ring = brightest_in_ring(tab)
+  ring = brightest_near(tab, 330, 500)
   expect ring.r > 150 and ring.g > ring.b and painted(tab, 330, 400).r < 30
   expect painted(tab, 318, 301) == TestColor { r: 95, g: 224, b: 208, a: 255 }
 
@@ -54,7 +54,7 @@ test "when time runs out, the ants that are still out are counted, and drawn in 
   expect tab.texts(css("h2, #summary"))
     == ["None of the 150 ants got home.", "Time ran out with 150 still marching."]
   expect tab.count(css(".goals .met")) == 0 and scores(tab) == ["0", "150", "2", "0 s"]
-  ring = brightest_in_ring(tab)
+  ring = brightest_near(tab, 330, 500)
   expect ring.r > 150 and ring.b > ring.g
 }
 
@@ -66,4 +66,36 @@ test "a mill that nobody touches goes on, and never comes to a result" {
   draw_exit(tab)
   wait(22s)
   expect tab.texts(css("h2")) == ["All 150 ants are home!"]
+}
+
+test "a round that empties two mills of three earns one star, and the third is drawn in pink" {
+  set_time_limit(120s)
+  tab = open_game()
+  tab.click("Level 8, The Great March")
+  drag(tab, [(185, 226), (365, 313)])
+  drag(tab, [(450, 368), (540, 368), (645, 345)])
+  drag(tab, [(680, 328), (740, 285), (800, 200)])
+  tab.click("Fast")
+  wait(11s)
+
+  home = figure(tab, "home")
+  expect 150 <= home <= 200 and figure(tab, "marching") == 300 - home
+  expect tab.texts(css("h2")) == ["{home} of 300 ants got home."]
+  expect tab.texts(css(".goals .met")) == ["Earned: Half of the ants home"]
+  (emptied, left) = (brightest_near(tab, 160, 209), brightest_near(tab, 150, 630))
+  expect emptied.g > emptied.b and left.b > left.g
+
+  // This is the last level.
+  expect tab.is_visible("Try again") and not tab.is_visible("Next level")
+}
+
+test "a round that ends in a new mill says so" {
+  set_time_limit(120s)
+  tab = open_game()
+  drag(tab, [(318, 301), (520, 301)])
+  drag(tab, [(518, 301), (545, 308), (564, 328), (570, 355), (562, 382), (542, 400), (515, 405)])
+  drag(tab, [(515, 405), (488, 398), (470, 378), (465, 351), (473, 325), (492, 307), (525, 301)])
+  tab.click("Fast")
+  wait(12s)
+  expect tab.texts(css("#summary")) == ["Time ran out, and they had started another mill."]
 }
