@@ -1,6 +1,7 @@
 import test_tabs { BrowserTab, css, role, wait }
 
 import ./player { drag, draw_exit, figure, open_game, point_to, scores }
+import ./rules/recording { from_code }
 
 with test_tabs
 
@@ -47,6 +48,20 @@ test "a replay and a link end just as the round did, whatever the frame rate, an
   expect not friend.address().contains("replay")
   draw_exit(friend)
   expect figure(friend, "drops") == 2
+}
+
+const old_links: Str = embed "rules/old_links.txt"
+
+// The count in the file comes from native code, and the page runs as JavaScript.
+test "an old link whose first stroke comes after 23 seconds plays out on the page as it did" {
+  set_time_limit(120s)
+  links = old_links.lines().map(line => line.words().list())
+  [home, _, code] = links.last_where(words => from_code(words[2])?.level == 7)
+    else panic("The Great March has no sample link")
+  tab = open_game("/?replay={code}")
+  tab.click("Fast")
+  wait(15s)
+  expect tab.texts(css("h2")) == ["{home} of 300 ants got home."]
 }
 
 test "a damaged link says so, and the game can still be played" {

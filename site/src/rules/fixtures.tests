@@ -1,6 +1,7 @@
-import ./geometry { circle }
+import ./geometry { Point, circle, point }
 import ./level { Level }
 import ./mill { Mill }
+import ./round { Round }
 
 // A clockwise mill on bare ground. Its ants pass (300, 310) on their way to the right, where the
 // nest is straight ahead of them.
@@ -13,5 +14,28 @@ pub fn clearing(ants: Size = 140) -> Level {
     drops: 2,
     seconds: 30,
     seed: 1,
+  }
+}
+
+pub fn wait_ticks(edit round: Round, ticks: Int) {
+  for _ in 0..ticks { round.advance() }
+}
+
+pub fn play_out(edit round: Round) {
+  while not round.is_over() { round.advance() }
+}
+
+// Draws a stroke while the ants march on, at about a dab to each tick.
+pub fn draw_by_hand(edit round: Round, points: [Point]) {
+  if not round.begin_stroke(points[0]) { return }
+  for i in 1..points.size {
+    (from, to) = (points[i - 1], points[i])
+    moves = max(from.distance(to) / 8, 1)
+    for move in 1..=moves {
+      round.advance()
+      round.extend_stroke(
+        point(from.x + (to.x - from.x) * move / moves, from.y + (to.y - from.y) * move / moves)
+      )
+    }
   }
 }

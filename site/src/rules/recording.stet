@@ -23,6 +23,7 @@ pub fn Recording.is_early(self, round: Round) -> Bool {
 }
 
 // Raise this when the ants or the levels change, since older links would then play out differently.
+// The links in old_links.txt fail their test until you do.
 const version = 1
 
 data Link { version: Int, level: LevelIndex, dabs: List<(u16, u16, u16, stroke.Step)> }

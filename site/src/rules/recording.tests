@@ -1,3 +1,7 @@
+import sha256
+
+import ./fixtures { draw_by_hand, wait_ticks }
+import ./geometry { cell_count }
 import ./levels { levels }
 
 type Move = wait(ticks: u8) | begin(x: u8, y: u8) | extend(x: u8, y: u8)
@@ -50,3 +54,66 @@ test "a link is refused if it's cut short, from another version, or would never 
 }
 
 test "no text makes the reader panic" (junk: List<u8>) { _ = from_code(codec.base64_url(junk)) }
+
+// Links from every version so far, one to a line: the ants that got home, a fingerprint of how the
+// round ended, and the link's code. Friends hold links like these, so never change or remove a
+// line. If one plays out differently, raise `version`, and add the lines that this prints:
+//
+//     stet eval -v site/src/rules/recording.stet 'sample_line(each(0..samples().size))'
+const old_links: Str = embed "old_links.txt"
+
+fn code_in(line: Str) -> Str { line.cut_last(' ').1 else panic("a line has no code") }
+
+test "an old link is either refused, or ends just as it did" {
+  line = old_links.lines()[each(0..old_links.lines().size)]
+  if from_code(code_in(line)) is some(recording) {
+    expect "{ending(recording)} {code_in(line)}" == line
+  }
+}
+
+test "this version has all of its sample links, and they still open" {
+  opened = old_links.lines().filter_map(line => from_code(code_in(line)))
+  expect opened.size >= levels.size + 2
+  expect Set.of(opened.map(recording => recording.level)).size == levels.size
+}
+
+fn ending(recording: Recording) -> Text {
+  round = replayed(recording, Int.max_value())
+  (world, nest) = (round.world, round.world.nest)
+  var figures: List<Int> = [round.tick, round.dabs.size, round.drops_left(), round.ticks_left()]
+  figures.extend([nest.center.x, nest.center.y, nest.radius, longest_wait])
+  for ant in world.marching { figures.extend([ant.id, ant.x, ant.y, ant.heading]) }
+
+  // All of the ground counts, since another link might lead the ants over any of it.
+  for cell in 0..cell_count {
+    figures.extend([world.scent.strength(cell), Int(world.terrain.ground(cell))])
+  }
+
+  var bytes_in = List<u8>()
+  for figure in figures { bytes_in.put_le32(u32.wrap(figure)) }
+  "{world.home} {codec.hex(sha256.sha256(bytes_in)[..8])}"
+}
+
+// Each level's hint drawn by hand, The Handrail's drawn at once, and a forgery that tries the
+// limits.
+fn samples() -> List<Recording> {
+  var recordings = List<Recording>()
+  for index, level in levels {
+    var round = Round(level)
+    wait_ticks(edit round, 100 * index)
+    for points in level.hint { draw_by_hand(edit round, points) }
+    recordings.push(Recording { level: index, dabs: round.dabs })
+  }
+
+  var handrail = Round(levels[3])
+  handrail.draw_stroke(levels[3].hint[0])
+  recordings.push(Recording { level: 3, dabs: handrail.dabs })
+
+  last = longest_wait - 1
+  gaps = [dab(last, 300, 0), dab(last, 310, 1), dab(last, 309, 1), dab(last, 309, 3)].list()
+  extra_drops = List.filled_by(4, i => dab(last + 250 * (i + 1), 960 - 8 * i, 0))
+  recordings.push(Recording { level: 1, dabs: gaps + extra_drops })
+  recordings
+}
+
+fn sample_line(index: Int) -> Text { "{ending(samples()[index])} {samples()[index].code()}" }

@@ -1,9 +1,5 @@
-import ./fixtures { clearing }
+import ./fixtures { clearing, play_out }
 import ./geometry { point }
-
-fn Round.play_out(edit self) {
-  while not @is_over() { @advance() }
-}
 
 test "a stroke runs dry after 200 units, however far the pointer goes" {
   var round = Round(clearing())
@@ -29,7 +25,7 @@ test "the clock starts at the first stroke" {
   for _ in 0..100 { round.advance() }
   expect round.ticks_left() == 900
   round.draw_stroke([point(700, 600), point(750, 600)])
-  round.play_out()
+  play_out(edit round)
   expect round.tick == 1000 and round.world.home == 0
   expect not round.begin_stroke(point(100, 100))
 }
@@ -37,12 +33,12 @@ test "the clock starts at the first stroke" {
 test "the round ends early once every ant is home" {
   var round = Round(clearing())
   round.draw_stroke([point(300, 310), point(500, 310)])
-  round.play_out()
+  play_out(edit round)
   expect round.world.home == 140 and round.ticks_left() > 0
 }
 
 test "a round that nobody plays doesn't go on for ever" {
   var round = Round(clearing())
-  round.play_out()
+  play_out(edit round)
   expect round.tick == longest_wait and not round.has_begun()
 }
