@@ -37,6 +37,11 @@ pub const cell_count = columns * rows
 pub type Cell = Int where 0 <= it < cell_count
 
 pub fn Point.cell(self) -> Cell? {
+  claim (result is none) == not (0 <= @x < 960 and 0 <= @y < 720)
+  claim if result is some(cell) {
+    -2 <= @x - middle_of(cell).x < 2 and -2 <= @y - middle_of(cell).y < 2
+  }
+
   if @is_on_field() { @y / cell_size * columns + @x / cell_size } else { none }
 }
 
@@ -44,17 +49,71 @@ pub fn middle_of(cell: Cell) -> Point {
   point(cell % columns * cell_size + cell_size / 2, cell / columns * cell_size + cell_size / 2)
 }
 
-// The cells whose middles are in the circle.
+// What the claims mean by "within `radius` of `center`".
+pub spec fn is_near(place: Point, radius: Int, center: Point) -> Bool {
+  squared_gap(place, center) <= radius * radius
+}
+
+pub spec fn squared_gap(a: Point, b: Point) -> Int {
+  (a.x - b.x) * (a.x - b.x) + (a.y - b.y) * (a.y - b.y)
+}
+
+// The cells whose middles are in the circle, each of them once.
 pub fn Circle.cells(self) -> List<Cell> {
+  require @radius >= 0
+  claim every cell: Cell {
+    result.has(cell) == is_near(middle_of(cell), @radius, @center)
+  }
+
+  claim every later in 0..result.size {
+    every earlier in 0..later { result[earlier] < result[later] }
+  }
+
+  (left, right) = span(@center.x, @radius, columns)
+  (top, bottom) = span(@center.y, @radius, rows)
   var found = List<Cell>()
-  for y in @center.y - @radius..@center.y + @radius + cell_size by cell_size {
-    for x in @center.x - @radius..@center.x + @radius + cell_size by cell_size {
-      cell = point(x, y).cell() else continue
+  prove every cell: Cell {
+    if is_near(middle_of(cell), @radius, @center) {
+      top <= cell / columns < bottom and left <= cell % columns < right
+    }
+  } by {
+    near_is_in_square(middle_of(cell), @radius, @center)
+  }
+
+  for row in top..bottom {
+    invariant are_cells_before(found, self, row * columns)
+
+    for column in left..right {
+      invariant are_cells_before(found, self, row * columns + column)
+
+      cell: Cell = row * columns + column
       if @has(middle_of(cell)) { found.push(cell) }
     }
   }
 
   found
+}
+
+spec fn are_cells_before(found: [Cell], disc: Circle, end: Int) -> Bool {
+  (every cell: Cell {
+    found.has(cell) == (cell < end and is_near(middle_of(cell), disc.radius, disc.center))
+  })
+    and every later in 0..found.size {
+      found[later] < end and every earlier in 0..later { found[earlier] < found[later] }
+    }
+}
+
+pub proof fn near_is_in_square(place: Point, radius: Int, center: Point) {
+  require radius >= 0, is_near(place, radius, center)
+  claim (place.x - center.x).abs() <= radius and (place.y - center.y).abs() <= radius
+}
+
+// The rows or the columns that come within `radius` of `center`, out of the `count` that there are.
+fn span(center: Int, radius: Int, count: Size) -> (Int, Int) {
+  (
+    ((center - radius) / cell_size).clamp(0, count),
+    ((center + radius) / cell_size + 1).clamp(0, count),
+  )
 }
 
 // Headings are in half degrees. Zero is to the right, and they grow clockwise.

@@ -2,7 +2,7 @@
 import random { Rng }
 
 import ./ant { Ant, seed_modulus, widest_lane }
-import ./geometry { Circle, Heading, direction, full_turn, grains, turned }
+import ./geometry { Cell, Circle, Heading, direction, full_turn, grains, middle_of, turned }
 import ./scent { Scent, max_strength }
 
 pub type Spin = clockwise | counterclockwise
@@ -33,11 +33,23 @@ const half_width = 16
 
 // Lays about as much scent as the mill's own ants would keep up.
 pub fn Mill.wear_trail(self, edit scent: Scent) {
+  claim every cell: Cell {
+    @is_beside(cell) or scent.strength(cell) == old scent.strength(cell)
+  }
+
   peak = min(@ants * 38_000 / @ring.radius, max_strength)
   for cell in Circle { ..@ring, radius: @ring.radius + half_width }.cells() {
-    off_center = (geometry.middle_of(cell).distance(@ring.center) - @ring.radius).abs()
+    invariant every other: Cell {
+      @is_beside(other) or scent.strength(other) == old scent.strength(other)
+    }
+
+    off_center = (middle_of(cell).distance(@ring.center) - @ring.radius).abs()
     if off_center < half_width {
       scent.add(cell, peak * (half_width - off_center) / half_width)
     }
   }
+}
+
+pub spec fn Mill.is_beside(self, cell: Cell) -> Bool {
+  (middle_of(cell).distance(@ring.center) - @ring.radius).abs() < 16
 }

@@ -1,5 +1,5 @@
 // The scent on the ground. A cell holds only a strength, so nothing can tell who laid it.
-import ./geometry { Cell, Circle, Point, cell_count }
+import ./geometry { Cell, Circle, Point, cell_count, is_near, middle_of }
 import ./terrain { Ground, Terrain }
 
 pub const max_strength = 60_000
@@ -27,11 +27,34 @@ pub fn Scent.add(edit self, cell: Cell, amount: Strength) {
 
 // Lays `amount` at the middle of a spot, and less toward its rim.
 pub fn Scent.spread(edit self, spot: Circle, amount: Strength) {
+  claim every cell: Cell {
+    @strength(cell)
+      == min(old @strength(cell) + share(spot.center, spot.radius, amount, cell), max_strength)
+  }
+
   reach = spot.radius + 2
-  for cell in spot.cells() {
-    distance = geometry.middle_of(cell).distance(spot.center)
+  cells = spot.cells()
+  for done, cell in cells {
+    invariant every other: Cell {
+      @strength(other)
+        == if cells[..done].has(other) {
+          min(old @strength(other) + share(spot.center, spot.radius, amount, other), max_strength)
+        } else {
+          old @strength(other)
+        }
+    }
+
+    distance = middle_of(cell).distance(spot.center)
     @add(cell, amount * (reach - distance) / reach)
   }
+}
+
+// How much of a spot's scent falls on one cell.
+pub spec fn share(center: Point, radius: Int, amount: Int, cell: Cell) -> Int {
+  claim if amount >= 0 { 0 <= result <= amount }
+
+  if radius < 0 or not is_near(middle_of(cell), radius, center) { return 0 }
+  amount * (radius + 2 - middle_of(cell).distance(center)) / (radius + 2)
 }
 
 // Each tick takes one part in this many. On dry ground, scent halves in about five seconds.
@@ -42,6 +65,10 @@ table lifetime(ground: Ground) -> Int {
 }
 
 pub fn Scent.fade(edit self, terrain: Terrain) {
+  claim every cell: Cell {
+    @strength(cell) == faded(old @strength(cell), terrain.ground(cell))
+  }
+
   // Scent that nobody renews always gets weaker, until it's gone.
   claim every cell: Cell {
     @strength(cell) == 0 or @strength(cell) < old @strength(cell)
@@ -52,5 +79,14 @@ pub fn Scent.fade(edit self, terrain: Terrain) {
     if strength > 0 {
       @cells[cell] = strength - strength.ceil_div(lifetime(terrain.ground(cell)))
     }
+  }
+}
+
+// What a tick leaves of some scent.
+pub spec fn faded(strength: Int, ground: Ground) -> Int {
+  match ground {
+    :dry => strength * 239 / 240
+    :damp => strength * 69 / 70
+    :blocked => 0
   }
 }

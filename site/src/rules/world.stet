@@ -2,9 +2,9 @@
 import random
 
 import ./ant { Ant }
-import ./geometry { Circle, Point }
+import ./geometry { Cell, Circle, Point, is_near, middle_of }
 import ./level { Level }
-import ./scent { Scent }
+import ./scent { Scent, faded, max_strength, share }
 import ./terrain { Terrain }
 
 // What an ant lays at each step.
@@ -36,6 +36,11 @@ pub type World {
 pub fn World.new(level: Level) -> World {
   claim result.starting == level.mills.sum(mill => mill.ants)
   claim result.home == 0 and result.nest == level.nest
+
+  // At first there's no scent but the mills' own rings.
+  claim every cell: Cell {
+    result.scent.strength(cell) == 0 or any mill in level.mills { mill.is_beside(cell) }
+  }
 
   terrain = Terrain(level.roots, level.puddles)
   var scent = Scent()
@@ -71,20 +76,94 @@ pub fn World.advance(edit self) {
   claim @home == old @home + stepped.count(ant => @nest.has(ant.place()))
   claim @starting == old @starting and @nest == old @nest and identical(@terrain, old @terrain)
 
+  // The scent fades, and then the nest and the marching ants add theirs.
+  claim every cell: Cell {
+    @scent.strength(cell) == with_footprints(background(old self, cell), @marching, cell)
+  }
+
+  // No trail comes from nowhere, or lasts without ants, beyond 36 units from the nest's rim.
+  claim every cell: Cell {
+    if not is_near(middle_of(cell), @nest.radius + 36, @nest.center)
+        and every ant in @marching { ant.place().cell() != cell } {
+      @scent.strength(cell) <= max(old @scent.strength(cell) - 1, 0)
+    }
+  }
+
+  // An ant always lays more than fades, so it strengthens whatever it follows.
+  claim every ant in @marching {
+    @scent.at(ant.place()) >= min((old @scent).at(ant.place()) + 1, max_strength)
+  }
+
   ants = @marching.map(ant => ant.step(@terrain, @scent))
   @newcomers = ants.filter(ant => @nest.has(ant.place()))
   @home += @newcomers.size
   @marching = ants.filter(ant => not @nest.has(ant.place()))
   @scent.fade(@terrain)
   @scent.spread(Circle { ..@nest, radius: @nest.radius + nest_halo }, nest_smell)
-  for ant in @marching {
-    if ant.place().cell() is some(cell) { @scent.add(cell, footprint) }
+  lay_footprints(edit @scent, @marching)
+  prove every ant in @marching {
+    @scent.at(ant.place()) >= min((old @scent).at(ant.place()) + 1, max_strength)
+  } by {
+    outweighs_fading(old self, @scent, @marching, ant)
+  }
+}
+
+fn lay_footprints(edit scent: Scent, ants: [Ant]) {
+  claim every cell: Cell {
+    scent.strength(cell) == with_footprints(old scent.strength(cell), ants, cell)
+  }
+
+  for done, ant in ants {
+    invariant every cell: Cell {
+      scent.strength(cell) == with_footprints(old scent.strength(cell), ants[..done], cell)
+    }
+
+    if ant.place().cell() is some(cell) { scent.add(cell, footprint) }
+  }
+}
+
+// What a cell would hold a tick later if no ant trod on it.
+spec fn background(world: World, cell: Cell) -> Int {
+  left = faded(world.scent.strength(cell), world.terrain.ground(cell))
+  min(
+    left + share(world.nest.center, world.nest.radius + nest_halo, nest_smell, cell),
+    max_strength,
+  )
+}
+
+spec fn with_footprints(strength: Int, ants: [Ant], cell: Cell) -> Int {
+  min(strength + footprint * ants.count(ant => ant.place().cell() == cell), max_strength)
+}
+
+proof fn outweighs_fading(before: World, scent: Scent, ants: [Ant], ant: Ant) {
+  require ants.has(ant), before.terrain.is_open(ant.place())
+  require every cell: Cell {
+    scent.strength(cell) == with_footprints(background(before, cell), ants, cell)
+  }
+
+  claim scent.at(ant.place()) >= min(before.scent.at(ant.place()) + 1, max_strength)
+
+  if ant.place().cell() is some(cell) {
+    prove ants.count(other => other.place().cell() == cell) >= 1
+    prove background(before, cell) >= before.scent.strength(cell) - 858
   }
 }
 
 // This is all that the player can do to the world.
 pub fn World.dab(edit self, place: Point) {
   claim identical(self, World { ..old self, scent: @scent })
+  claim every cell: Cell {
+    @scent.strength(cell)
+      == min(old @scent.strength(cell) + share(place, dab_radius, dab_strength, cell), max_strength)
+  }
+
+  // A dab rubs nothing out, lays nothing more than 12 units away, and leaves a strong spot.
+  claim every cell: Cell { @scent.strength(cell) >= old @scent.strength(cell) }
+  claim every cell: Cell {
+    is_near(middle_of(cell), 12, place) or @scent.strength(cell) == old @scent.strength(cell)
+  }
+
+  claim if place.is_on_field() { @scent.at(place) >= 45_000 }
 
   @scent.spread(Circle { center: place, radius: dab_radius }, dab_strength)
 }
