@@ -1,5 +1,5 @@
 // One ant, and the step that it takes at each tick. It doesn't know where home is.
-import ./geometry { Heading, Point, direction, grains, point, turned }
+import ./geometry { Heading, Point, direction, full_turn, grains, point, turned }
 import ./scent { Scent }
 import ./steering { Feeler, Reading, Senses }
 import ./terrain { Terrain }
@@ -29,13 +29,26 @@ pub fn Ant.place(self) -> Point { point(@x / grains, @y / grains) }
 
 // Returns the ant as it is a tick later.
 pub fn Ant.step(self, terrain: Terrain, scent: Scent) -> Ant {
-  claim result.id == @id
+  claim result.id == @id and result.lane == @lane and result.seed == next_seed(@seed)
   claim if terrain.is_open(@place()) { terrain.is_open(result.place()) }
   claim (result.x - @x).abs() <= stride * grains and (result.y - @y).abs() <= stride * grains
 
-  seed = @seed * 48_271 % seed_modulus
-  wobble = seed % (2 * max_wobble + 1) - max_wobble
-  heading = turned(@heading, steering.choose(@sense(terrain, scent)).turn + wobble)
+  // It turns as its feelers decide, give or take its wobble, and takes a stride that way. It stays
+  // put and pivots only if the stride would end on blocked ground.
+  spec turn = steering.choose(@sense(terrain, scent)).turn
+  spec aim = (@heading + turn + wobble(result.seed)).floor_mod(full_turn)
+  spec ahead = Ant { ..self, x: @x + direction(aim).x * stride, y: @y + direction(aim).y * stride }
+  claim if terrain.is_open(ahead.place()) {
+    result.heading == aim and result.x == ahead.x and result.y == ahead.y
+  } else {
+    angle_between(result.heading, aim) == pivot and result.x == @x and result.y == @y
+  }
+
+  // An ant that's walking never swerves by more than nine degrees in a tick.
+  claim angle_between(result.heading, @heading) <= 18 or (result.x == @x and result.y == @y)
+
+  seed = next_seed(@seed)
+  heading = turned(@heading, steering.choose(@sense(terrain, scent)).turn + wobble(seed))
   way = direction(heading)
   moved = Ant { ..self, x: @x + way.x * stride, y: @y + way.y * stride, heading, seed }
   if terrain.is_open(moved.place()) { return moved }
@@ -44,7 +57,21 @@ pub fn Ant.step(self, terrain: Terrain, scent: Scent) -> Ant {
   Ant { ..self, heading: turned(heading, if @lane < 0 { -pivot } else { pivot }), seed }
 }
 
+fn next_seed(seed: Seed) -> Seed { seed * 48_271 % seed_modulus }
+
+fn wobble(seed: Seed) -> Int {
+  // The wobble is never more than two degrees.
+  claim -4 <= result <= 4
+
+  seed % (2 * max_wobble + 1) - max_wobble
+}
+
+// The smaller angle between two headings, in half degrees.
+spec fn angle_between(a: Int, b: Int) -> Int { min((a - b).abs(), full_turn - (a - b).abs()) }
+
 fn Ant.sense(self, terrain: Terrain, scent: Scent) -> Senses {
+  claim every feeler: Feeler { result.of(feeler) == @feel(feeler, terrain, scent) }
+
   Senses {
     ahead: @feel(:ahead, terrain, scent),
     left: @feel(:left, terrain, scent),
@@ -56,6 +83,14 @@ fn Ant.sense(self, terrain: Terrain, scent: Scent) -> Senses {
 
 // A feeler tries the ground on the way to its tip, so that it can't reach over a thin root.
 fn Ant.feel(self, feeler: Feeler, terrain: Terrain, scent: Scent) -> Reading {
+  // It smells just what's at its tip, unless one of three spots along it is blocked.
+  spec is_clear = every distance in [9, 18, 28] { terrain.is_open(@along(feeler, distance)) }
+  claim if is_clear {
+    result == :open(scent.at(@along(feeler, 28)))
+  } else {
+    result is :obstacle(_)
+  }
+
   if not terrain.is_open(@along(feeler, reach / 3)) { return :obstacle(0) }
   if not terrain.is_open(@along(feeler, reach * 2 / 3)) { return :obstacle(1) }
   tip = @along(feeler, reach)
@@ -89,4 +124,8 @@ pub proof fn steers_by_what_is_nearby(ant: Ant, a: Terrain, b: Terrain, on_a: Sc
   }
 
   claim ant.step(a, on_a) == ant.step(b, on_b)
+
+  // The ant senses the same in both.
+  prove every feeler: Feeler { ant.feel(feeler, a, on_a) == ant.feel(feeler, b, on_b) }
+  prove ant.sense(a, on_a) == ant.sense(b, on_b)
 }

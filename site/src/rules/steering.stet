@@ -10,6 +10,13 @@ pub table Feeler | angle: Int | turn: Int | gentleness: Int {
   hard_left      | -76        | -14       | 47
 }
 
+// An ant turns toward the feeler that it picks, and farther for one that points farther out.
+claim Feeler.ahead.turn == 0 and Feeler.ahead.angle == 0
+
+claim every a: Feeler {
+  every b: Feeler { (a.angle < b.angle) == (a.turn < b.turn) }
+}
+
 // A feeler either smells open ground, or meets an obstacle after this many clear paces.
 pub type Reading = open(smell: Strength) | obstacle(after: Paces)
 pub type Paces = Int where 0 <= it <= 2
