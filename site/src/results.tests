@@ -1,3 +1,4 @@
+import math
 import test_tabs { BrowserTab, TestColor, becomes_true, css, wait }
 
 import ./player { drag, draw_exit, figure, open_game, scores }
@@ -98,4 +99,25 @@ test "a round that ends in a new mill says so" {
   tab.click("Fast")
   wait(12s)
   expect tab.texts(css("#summary")) == ["Time ran out, and they had started another mill."]
+}
+
+// How many of 60 spots on a ring have some color. Only trails can cover most of it.
+fn lit_spots(tab: BrowserTab, x: Int, y: Int, radius: F64) -> Int {
+  angles = List.filled_by(60, i => F64(i) * math.tau / 60.0)
+  angles.count(angle => {
+    (right, down) = (angle.cos() * radius, angle.sin() * radius)
+    painted(tab, x + right.to_int_clamped(-99, 99), y + down.to_int_clamped(-99, 99)).r > 100
+  })
+}
+
+test "the picture has the trails of all three mills of The Great March" {
+  set_time_limit(120s)
+  tab = open_game()
+  tab.click("Level 8, The Great March")
+  drag(tab, [(700, 660), (760, 660)])
+  tab.click("Fast")
+  wait(11s)
+  for (x, y) in [(150, 560), (210, 160), (520, 440)] {
+    expect lit_spots(tab, x, y, 70.0) >= 55 and lit_spots(tab, x, y, 20.0) == 0
+  }
 }

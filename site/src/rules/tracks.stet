@@ -15,11 +15,35 @@ pub type Tracks {
 }
 
 pub fn Tracks.new(round: Round) -> Tracks {
+  claim result.paths.size == round.world.starting and every path in result.paths { path.is_empty() }
+
   Tracks { paths: List.filled(round.world.starting, []) }
 }
 
 // Call this after each tick. A second call in the same tick does nothing.
 pub fn Tracks.record(edit self, round: Round) {
+  require @paths.size == round.world.starting
+  claim @paths.size == old @paths.size and @recorded_tick == round.tick
+
+  // From the first stroke on, every marching ant's place goes on its own path at every fourth tick.
+  spec is_new = round.tick != old @recorded_tick
+  spec is_due = is_new and round.has_begun() and round.tick % 4 == 0
+  claim every ant in round.world.marching {
+    if is_due { @paths[ant.id] == (old @paths)[ant.id] + [ant.place()] }
+  }
+
+  // Nothing else goes on a path, and nothing comes off one.
+  claim every id, path in old @paths {
+    @paths[id] == path or (is_due and any ant in round.world.marching { ant.id == id })
+  }
+
+  claim @arrivals
+    == if is_new {
+      old @arrivals + round.world.newcomers.map(ant => Arrival { ant, tick: round.tick })
+    } else {
+      old @arrivals
+    }
+
   if round.tick == @recorded_tick { return }
   @recorded_tick = round.tick
   for ant in round.world.newcomers { @arrivals.push(Arrival { ant, tick: round.tick }) }

@@ -1,6 +1,7 @@
-import ./fixtures { clearing }
+import ./fixtures { clearing, wait_ticks }
 import ./geometry { circle, direction, turned }
 import ./level { Level }
+import ./levels { levels }
 
 fn watch(edit round: Round, ticks: Int) -> Tracks {
   var tracks = Tracks(round)
@@ -47,4 +48,16 @@ test "a path that only crosses itself isn't a loop" {
   down = List.filled_by(21, i => point(220, 140 + 8 * i))
   expect latest_loop(across + down) is none
   expect latest_loop([]) is none
+}
+
+test "all 300 ants of The Great March are followed, each along its own path" {
+  var round = Round(levels[7])
+  round.draw_stroke([point(700, 600), point(750, 600)])
+  var again = copy round
+  paths = watch(edit round, 40).paths
+  expect paths.size == 300 and paths.all(path => path.size == 10)
+  for sample in 0..10 {
+    wait_ticks(edit again, 4)
+    expect paths.map(path => path[sample]) == again.world.marching.map(ant => ant.place())
+  }
 }

@@ -30,8 +30,17 @@ pub type World {
 }
   // No ant is ever lost or made up.
   claim @marching.size + @home == @starting and @home >= 0
+  // Each ant is one of those that the round began with, and none is there twice.
+  claim every ant in @marching { 0 <= ant.id < @starting }
+  claim are_in_order(@marching)
   // No ant ever stands on a root, in a puddle or off the field.
   claim every ant in @marching { @terrain.is_open(ant.place()) }
+
+pub spec fn are_in_order(ants: [Ant]) -> Bool {
+  every later in 0..ants.size {
+    every earlier in 0..later { ants[earlier].id < ants[later].id }
+  }
+}
 
 pub fn World.new(level: Level) -> World {
   claim result.starting == level.mills.sum(mill => mill.ants)
@@ -51,7 +60,7 @@ pub fn World.new(level: Level) -> World {
 
 fn muster(level: Level, terrain: Terrain) -> List<Ant> {
   claim result.size == level.mills.sum(mill => mill.ants)
-  claim every ant in result { terrain.is_open(ant.place()) }
+  claim every i, ant in result { ant.id == i and terrain.is_open(ant.place()) }
 
   var rng = random.new(level.seed), ants = List<Ant>()
   for done, mill in level.mills {
@@ -73,6 +82,7 @@ fn muster(level: Level, terrain: Terrain) -> List<Ant> {
 pub fn World.advance(edit self) {
   spec stepped = (old @marching).map(ant => ant.step(old @terrain, old @scent))
   claim @marching == stepped.filter(ant => not @nest.has(ant.place()))
+  claim @newcomers == stepped.filter(ant => @nest.has(ant.place()))
   claim @home == old @home + stepped.count(ant => @nest.has(ant.place()))
   claim @starting == old @starting and @nest == old @nest and identical(@terrain, old @terrain)
 
@@ -95,17 +105,14 @@ pub fn World.advance(edit self) {
   }
 
   ants = @marching.map(ant => ant.step(@terrain, @scent))
+  proof filter_keeps_order(ants, ant => not @nest.has(ant.place()))
   @newcomers = ants.filter(ant => @nest.has(ant.place()))
   @home += @newcomers.size
   @marching = ants.filter(ant => not @nest.has(ant.place()))
   @scent.fade(@terrain)
   @scent.spread(Circle { ..@nest, radius: @nest.radius + nest_halo }, nest_smell)
   lay_footprints(edit @scent, @marching)
-  prove every ant in @marching {
-    @scent.at(ant.place()) >= min((old @scent).at(ant.place()) + 1, max_strength)
-  } by {
-    outweighs_fading(old self, @scent, @marching, ant)
-  }
+  proof footprints_outweigh_fading(old self, @scent, @marching)
 }
 
 fn lay_footprints(edit scent: Scent, ants: [Ant]) {
@@ -135,20 +142,6 @@ spec fn with_footprints(strength: Int, ants: [Ant], cell: Cell) -> Int {
   min(strength + footprint * ants.count(ant => ant.place().cell() == cell), max_strength)
 }
 
-proof fn outweighs_fading(before: World, scent: Scent, ants: [Ant], ant: Ant) {
-  require ants.has(ant), before.terrain.is_open(ant.place())
-  require every cell: Cell {
-    scent.strength(cell) == with_footprints(background(before, cell), ants, cell)
-  }
-
-  claim scent.at(ant.place()) >= min(before.scent.at(ant.place()) + 1, max_strength)
-
-  if ant.place().cell() is some(cell) {
-    prove ants.count(other => other.place().cell() == cell) >= 1
-    prove background(before, cell) >= before.scent.strength(cell) - 858
-  }
-}
-
 // This is all that the player can do to the world.
 pub fn World.dab(edit self, place: Point) {
   claim identical(self, World { ..old self, scent: @scent })
@@ -166,4 +159,27 @@ pub fn World.dab(edit self, place: Point) {
   claim if place.is_on_field() { @scent.at(place) >= 45_000 }
 
   @scent.spread(Circle { center: place, radius: dab_radius }, dab_strength)
+}
+
+proof fn footprints_outweigh_fading(before: World, scent: Scent, ants: [Ant]) {
+  require every ant in ants { before.terrain.is_open(ant.place()) }
+  require every cell: Cell {
+    scent.strength(cell) == with_footprints(background(before, cell), ants, cell)
+  }
+
+  claim every ant in ants {
+    scent.at(ant.place()) >= min(before.scent.at(ant.place()) + 1, max_strength)
+  } by {
+    if ant.place().cell() is some(cell) {
+      prove ants.count(other => other.place().cell() == cell) >= 1
+
+      // This is the most that fades in a tick, from the strongest scent on damp ground.
+      prove background(before, cell) >= before.scent.strength(cell) - 858
+    }
+  }
+}
+
+proof fn filter_keeps_order(ants: [Ant], is_kept: fn(Ant) -> Bool) {
+  require are_in_order(ants)
+  claim are_in_order(ants.filter(is_kept))
 }
