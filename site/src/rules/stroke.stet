@@ -1,5 +1,5 @@
 // A stroke is a short row of dabs of scent. One drop makes one stroke.
-import ./geometry { Point, point }
+import ./geometry { Point, is_near, point }
 
 pub const dabs_per_stroke = 26
 pub const dab_spacing = 8
@@ -16,6 +16,8 @@ pub fn Dab.begins_stroke(self) -> Bool { @step == 0 }
 
 // Dabs are on whole units, so the gap between two can be a little over the spacing.
 pub fn Dab.follows(self, previous: Dab) -> Bool {
+  claim result == (@step == previous.step + 1 and is_near(@place, 9, previous.place))
+
   @step == previous.step + 1 and @place.is_within(dab_spacing + 1, previous.place)
 }
 
