@@ -1,5 +1,5 @@
 import ./outcome { outcome_of }
-import ./round { Round }
+import ./round { Round, longest_wait, ticks_per_second }
 
 test "each level's hint can be drawn in full, and earns three stars" {
   level = levels[each(0..levels.size)]
@@ -25,3 +25,6 @@ test "left alone, each level's mills keep their ants and stay where they are" {
 
 // What's saved about a level goes by its name.
 expect Set.of(levels.map(level => level.name)).size == levels.size
+
+// A link holds each tick in 16 bits.
+expect levels.all(level => longest_wait + level.seconds * ticks_per_second <= 65_535)

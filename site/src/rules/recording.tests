@@ -34,6 +34,19 @@ test "whatever the player does, their link plays out to the very same round" (mo
   expect again.dabs == round.dabs and again.world == round.world
 }
 
+test "a replay has a stroke from the last tick of the wait, and one from the last of the round" {
+  var round = Round(levels[0])
+  wait_ticks(edit round, longest_wait - 1)
+  draw_by_hand(edit round, [point(600, 420), point(700, 420)])
+  wait_ticks(edit round, round.ticks_left() - 1)
+  round.draw_stroke([point(318, 301), point(520, 274)])
+  round.advance()
+  expect round.is_over() and round.drops_left() == 1 and round.dabs.last()?.tick == 2698
+
+  recording = from_code(Recording { level: 0, dabs: round.dabs }.code()) else panic("a bad code")
+  expect replays_exactly(round, recording)
+}
+
 fn dab(tick: Int, x: Int, step: stroke.Step) -> Dab { Dab { tick, place: point(x, 100), step } }
 
 test "a forged link gets no extra drops, and no stroke that jumps" {

@@ -4,6 +4,8 @@ import ./level { Level }
 import ./stroke { Dab, dabs_per_stroke }
 import ./world { World }
 
+part proofs/round
+
 pub const ticks_per_second = 30
 
 // The clock starts with the first stroke. A round in which none has come by now is over.
@@ -143,6 +145,15 @@ fn Round.allows(self, dab: Dab) -> Bool {
   if @is_over() or dab.tick != @tick or not dab.place.is_on_field() { return false }
   if dab.begins_stroke() { return @drops_left() > 0 }
   @dabs.last() is some(previous) and dab.follows(previous)
+}
+
+// Whether `later` is this round after more ticks and dabs, or after none.
+pub spec fn Round.leads_to(self, later: Round) -> Bool {
+  identical(@level, later.level)
+    and @tick <= later.tick
+    and @dabs.size <= later.dabs.size
+    and @dabs == later.dabs[..@dabs.size]
+    and every i in @dabs.size..later.dabs.size { later.dabs[i].tick >= @tick }
 }
 
 // Spends a drop. Returns false if there's none to spend.
