@@ -5,7 +5,7 @@ import ./ant { Ant }
 import ./geometry { Cell, Circle, Point, is_near, middle_of }
 import ./level { Level }
 import ./scent { Scent, faded, max_strength, share }
-import ./terrain { Terrain }
+import ./terrain { Terrain, discs_of, ground_of }
 
 // What an ant lays at each step.
 const footprint = 1300
@@ -45,6 +45,9 @@ pub spec fn are_in_order(ants: [Ant]) -> Bool {
 pub fn World.new(level: Level) -> World {
   claim result.starting == level.mills.sum(mill => mill.ants)
   claim result.home == 0 and result.nest == level.nest
+  claim every cell: Cell {
+    result.terrain.ground(cell) == ground_of(cell, discs_of(level.roots), discs_of(level.puddles))
+  }
 
   // At first there's no scent but the mills' own rings.
   claim every cell: Cell {
