@@ -110,9 +110,9 @@ const twin_mills = Level {
   seconds: 40,
   seed: 15,
   hint: [
-    path([(165, 251), (260, 290), (352, 322)]),
-    path([(165, 469), (260, 430), (352, 398)]),
-    path([(440, 358), (560, 360), (640, 375)]),
+    path([(166, 259), (259, 286), (356, 322)]),
+    path([(166, 471), (258, 436), (353, 401)]),
+    path([(431, 362), (555, 348), (626, 379)]),
   ],
 }
 
@@ -130,10 +130,10 @@ const switchback = Level {
   seconds: 40,
   seed: 16,
   hint: [
-    path([(84, 188), (168, 367)]),
-    path([(190, 410), (240, 470), (300, 501), (355, 502)]),
-    path([(395, 485), (440, 435), (470, 370), (488, 312)]),
-    path([(510, 270), (555, 226), (615, 213), (670, 235), (686, 250)]),
+    path([(95, 189), (178, 363)]),
+    path([(189, 403), (249, 464), (300, 499), (355, 483)]),
+    path([(395, 489), (433, 436), (467, 370), (498, 313)]),
+    path([(509, 275), (556, 245), (619, 217), (662, 238), (675, 259)]),
   ],
 }
 
@@ -157,9 +157,9 @@ const the_hollow = Level {
   seconds: 35,
   seed: 17,
   hint: [
-    path([(440, 435), (330, 418), (275, 385), (255, 360)]),
-    path([(232, 310), (225, 240), (250, 175), (295, 135)]),
-    path([(350, 110), (430, 97), (550, 100)]),
+    path([(437, 431), (335, 400), (279, 381), (269, 347)]),
+    path([(237, 317), (229, 242), (253, 179), (299, 149)]),
+    path([(349, 108), (424, 96), (550, 105)]),
   ],
 }
 

@@ -1,3 +1,6 @@
+import random
+
+import ./fixtures { draw_by_hand, play_out, wait_ticks }
 import ./outcome { outcome_of }
 import ./round { Round, longest_wait, ticks_per_second }
 
@@ -11,6 +14,50 @@ test "each level's hint can be drawn in full, and earns three stars" {
 
   while not round.is_over() { round.advance() }
   expect outcome_of(round).stars() == 3
+}
+
+// The ants are chaotic, so no hint wins every time. These two count the wins in 20 tries, which
+// start from 2 to 40 seconds in.
+fn late_round(level: Level, attempt: Int) -> Round {
+  var round = Round(level)
+  wait_ticks(edit round, (2 + 2 * attempt) * ticks_per_second)
+  round
+}
+
+fn wins(edit round: Round) -> Bool {
+  play_out(edit round)
+  outcome_of(round).stars() == 3
+}
+
+test "drawn exactly but late, in a pause, each hint earns three stars nine times in ten" {
+  set_time_limit(240s)
+  level = levels[each(0..levels.size)]
+  var won = 0
+  for attempt in 0..20 {
+    var round = late_round(level, attempt)
+    for points in level.hint { round.draw_stroke(points) }
+    if wins(edit round) { won += 1 }
+  }
+
+  expect won >= 18
+}
+
+test "drawn late by hand, up to 5 units off, each hint earns three stars four times in five" {
+  set_time_limit(240s)
+  level = levels[each(0..levels.size)]
+  var rng = random.new(level.seed), won = 0
+  for attempt in 0..20 {
+    var round = late_round(level, attempt)
+    for points in level.hint {
+      rough = points.map(it => point(it.x + rng.between(-5, 5), it.y + rng.between(-5, 5)))
+      draw_by_hand(edit round, rough)
+      wait_ticks(edit round, rng.between(10, 30))
+    }
+
+    if wins(edit round) { won += 1 }
+  }
+
+  expect won >= 16
 }
 
 test "left alone, each level's mills keep their ants and stay where they are" {
