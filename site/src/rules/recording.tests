@@ -1,7 +1,9 @@
+import random
 import sha256
 
+import ./ant { Ant }
 import ./fixtures { draw_by_hand, wait_ticks }
-import ./geometry { cell_count }
+import ./geometry { cell_count, field_height, field_width, full_turn, grains }
 import ./levels { levels }
 
 type Move = wait(ticks: u8) | begin(x: u8, y: u8) | extend(x: u8, y: u8)
@@ -100,6 +102,15 @@ fn ending(recording: Recording) -> Text {
   // All of the ground counts, since another link might lead the ants over any of it.
   for cell in 0..cell_count {
     figures.extend([world.scent.strength(cell), Int(world.terrain.ground(cell))])
+  }
+
+  // So do the steps that no ant happened to take, as in a corner or up against a root.
+  var rng = random.new(1)
+  for id in 0..20_000 {
+    (x, y) = (rng.below(field_width * grains), rng.below(field_height * grains))
+    ant = Ant { id, x, y, heading: rng.below(full_turn), lane: rng.between(-10, 10), seed: id + 1 }
+    stepped = ant.step(world.terrain, world.scent)
+    figures.extend([stepped.x, stepped.y, stepped.heading])
   }
 
   var bytes_in = List<u8>()

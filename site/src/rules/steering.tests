@@ -27,3 +27,9 @@ test "an ant that's walled in turns toward the most room" {
 
   expect choose(senses) == :left
 }
+
+test "an ant that meets a wall head on turns hard" {
+  wall = Reading.obstacle(1)
+  expect choose(Senses { hard_left: wall, left: wall, ahead: wall, right: wall, hard_right: wall })
+    == :hard_right
+}
