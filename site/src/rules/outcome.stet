@@ -6,6 +6,7 @@ pub data Outcome { home: Int, marching: Int, drops_left: Int, seconds: Int }
 pub fn outcome_of(round: Round) -> Outcome {
   claim result.home == round.world.home
   claim result.ants() == round.level.mills.sum(mill => mill.ants)
+  claim result.drops_left == round.level.drops - round.dabs.count(dab => dab.step == 0)
 
   Outcome {
     home: round.world.home,
@@ -36,6 +37,10 @@ pub fn Outcome.meets(self, goal: Goal) -> Bool {
 pub type Stars = Int where 0 <= it <= 3
 
 pub fn Outcome.stars(self) -> Stars {
+  spec has_half = @home >= @marching
+  spec has_nine_in_ten = @home >= 9 * @marching
+  claim result == Int(has_half) + Int(has_nine_in_ten) + Int(has_nine_in_ten and @drops_left > 0)
+
   // Saving drops earns nothing while more ants are lost than are home.
   claim if 0 <= @home < @marching { result == 0 }
   claim if @marching == 0 and @home > 0 { result >= 2 }

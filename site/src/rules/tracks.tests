@@ -61,3 +61,21 @@ test "all 300 ants of The Great March are followed, each along its own path" {
     expect paths.map(path => path[sample]) == again.world.marching.map(ant => ant.place())
   }
 }
+
+// Tracks in which the first few ants have been twice round a circle, far from the level's own mill.
+fn circling(ants: Int, radius: Int) -> Tracks {
+  lap = radius * 44 / 7 / 8
+  path = List.filled_by(2 * lap, i => {
+    outward = direction(turned(0, i * 720 / lap))
+    point(700 + outward.x * radius / 256, 400 + outward.y * radius / 256)
+  })
+
+  Tracks { paths: List.filled_by(140, id => if id < ants { path } else { [] }) }
+}
+
+test "eight ants on one loop are a mill, whether it's small or large, and seven aren't" {
+  (round, radius) = (Round(clearing()), each(25, 100, 190))
+  expect circling(7, radius).new_mills(round) == []
+  [mill] = circling(8, radius).new_mills(round) else panic("there should be one mill")
+  expect mill.center.is_within(5, point(700, 400)) and (mill.radius - radius).abs() <= 3
+}
