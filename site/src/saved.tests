@@ -25,6 +25,17 @@ test "stars outlast a reload and a worse round, and the page opens at the next l
   expect stars(tab)[0] == 3
 }
 
+test "stars go to the level that was played" {
+  set_time_limit(120s)
+  tab = open_game()
+  tab.click("Level 2, Round the Root")
+  drag(tab, [(215, 499), (415, 530)])
+  drag(tab, [(450, 533), (520, 525), (580, 495), (625, 447)])
+  tab.click("Fast")
+  wait(11s)
+  expect stars(tab) == [0, 3, 0, 0, 0, 0, 0, 0]
+}
+
 test "saved progress that makes no sense is set aside" {
   tab = open_game()
   tab.store(:local, "ant-mill.progress", `{"bests":{"The Ring":{"stars":2,"home":140}}}`)

@@ -50,6 +50,28 @@ test "a replay and a link end just as the round did, whatever the frame rate, an
   expect figure(friend, "drops") == 2
 }
 
+test "a later level's replay is of that level, and has a stroke from before the first tick" {
+  set_time_limit(120s)
+  tab = open_game()
+  tab.click("Level 4, The Handrail")
+  tab.click("Pause")
+  drag(tab, [(118, 263), (190, 345), (250, 412)])
+  tab.click("Pause")
+  tab.click("Fast")
+  wait(11s)
+  played = scores(tab)
+  expect figure(tab, "home") > 0 and figure(tab, "drops") == 1
+
+  tab.click("Copy link")
+  shared = from_code(tab.copied()?.cut('=').1 else "") else panic("the link doesn't open")
+  expect shared.level == 3 and shared.dabs[0].tick == 0
+
+  tab.click("Watch replay")
+  tab.click("Fast")
+  wait(11s)
+  expect tab.texts(css("#level")) == ["Level 4 The Handrail"] and scores(tab) == played
+}
+
 const old_links: Str = embed "rules/old_links.txt"
 
 // The count in the file comes from native code, and the page runs as JavaScript.
