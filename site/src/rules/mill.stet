@@ -39,10 +39,6 @@ pub fn Mill.wear_trail(self, edit scent: Scent) {
 
   peak = min(@ants * 38_000 / @ring.radius, max_strength)
   for cell in Circle { ..@ring, radius: @ring.radius + half_width }.cells() {
-    invariant every other: Cell {
-      @is_beside(other) or scent.strength(other) == old scent.strength(other)
-    }
-
     off_center = (middle_of(cell).distance(@ring.center) - @ring.radius).abs()
     if off_center < half_width {
       scent.add(cell, peak * (half_width - off_center) / half_width)

@@ -23,7 +23,6 @@ pub fn Recording.lay_due(self, edit round: Round) {
   }
 
   for done, dab in @dabs {
-    invariant round.tick == old round.tick
     invariant every original: Round {
       if original.dabs == @dabs and has_caught_up(old round, original, round.tick - 1) {
         round.leads_to(original) and every i, it in @dabs {
@@ -118,9 +117,5 @@ pub proof fn link_reads_back(round: Round, recording: Recording) {
   require round.has_begun(), recording.dabs == round.dabs
   claim if recording.code() returns code { from_code(code) == recording }
 
-  if recording.link() returns link {
-    codec.base64_round_trip(bytes.encode(link), codec.base64_url_safe)
-    prove bytes.try_decode<Link>(bytes.encode(link)) == link
-    prove link.recording() == recording
-  }
+  if recording.link() returns link { prove bytes.try_decode<Link>(bytes.encode(link)) == link }
 }

@@ -66,12 +66,8 @@ fn muster(level: Level, terrain: Terrain) -> List<Ant> {
   claim every i, ant in result { ant.id == i and terrain.is_open(ant.place()) }
 
   var rng = random.new(level.seed), ants = List<Ant>()
-  for done, mill in level.mills {
-    invariant ants.size == level.mills[..done].sum(earlier => earlier.ants)
-
+  for mill in level.mills {
     for index in 0..mill.ants {
-      invariant ants.size == level.mills[..done].sum(earlier => earlier.ants) + index
-
       ant = mill.ant(index, ants.size, edit rng)
       if not terrain.is_open(ant.place()) { panic("a mill in {level.name} is on an obstacle") }
       ants.push(ant)
@@ -123,11 +119,7 @@ fn lay_footprints(edit scent: Scent, ants: [Ant]) {
     scent.strength(cell) == with_footprints(old scent.strength(cell), ants, cell)
   }
 
-  for done, ant in ants {
-    invariant every cell: Cell {
-      scent.strength(cell) == with_footprints(old scent.strength(cell), ants[..done], cell)
-    }
-
+  for ant in ants {
     if ant.place().cell() is some(cell) { scent.add(cell, footprint) }
   }
 }
@@ -174,8 +166,6 @@ proof fn footprints_outweigh_fading(before: World, scent: Scent, ants: [Ant]) {
     scent.at(ant.place()) >= min(before.scent.at(ant.place()) + 1, max_strength)
   } by {
     if ant.place().cell() is some(cell) {
-      prove ants.count(other => other.place().cell() == cell) >= 1
-
       // This is the most that fades in a tick, from the strongest scent on damp ground.
       prove background(before, cell) >= before.scent.strength(cell) - 858
     }

@@ -13,10 +13,6 @@ pub proof fn can_catch_up(round: Round, later: Round) {
   if round.tick < later.tick or done < later.dabs.size {
     was_still_going(later.level, later.dabs, later.tick, done, round.tick)
   }
-
-  if done < later.dabs.size {
-    count_join(later.dabs[..done + 1], later.dabs[done + 1..], dab => dab.step == 0)
-  }
 }
 
 // If there's a world after all of the dabs and ticks, the round was going at each point before.
