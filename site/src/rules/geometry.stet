@@ -16,7 +16,11 @@ pub fn Point.squared_distance(self, other: Point) -> Int {
   (@x - other.x) * (@x - other.x) + (@y - other.y) * (@y - other.y)
 }
 
-pub fn Point.distance(self, other: Point) -> Int { @squared_distance(other).isqrt() }
+pub fn Point.distance(self, other: Point) -> Int {
+  claim result >= 0 and result * result <= squared_gap(self, other) < (result + 1) * (result + 1)
+
+  @squared_distance(other).isqrt()
+}
 
 pub fn Point.is_within(self, radius: Int, other: Point) -> Bool {
   @squared_distance(other) <= radius * radius
@@ -26,7 +30,11 @@ pub data Circle { center: Point, radius: Int }
 
 pub fn circle(x: Int, y: Int, radius: Int) -> Circle { Circle { center: Point { x, y }, radius } }
 
-pub fn Circle.has(self, place: Point) -> Bool { place.is_within(@radius, @center) }
+pub fn Circle.has(self, place: Point) -> Bool {
+  claim result == is_near(place, @radius, @center)
+
+  place.is_within(@radius, @center)
+}
 
 // The ground and its scent are kept in a grid of square cells, row by row.
 pub const cell_size = 4
@@ -103,7 +111,7 @@ spec fn are_cells_before(found: [Cell], disc: Circle, end: Int) -> Bool {
     }
 }
 
-pub proof fn near_is_in_square(place: Point, radius: Int, center: Point) {
+proof fn near_is_in_square(place: Point, radius: Int, center: Point) {
   require radius >= 0, is_near(place, radius, center)
   claim (place.x - center.x).abs() <= radius and (place.y - center.y).abs() <= radius
 }

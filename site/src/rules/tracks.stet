@@ -27,7 +27,7 @@ pub fn Tracks.record(edit self, round: Round) {
 
   // From the first stroke on, every marching ant's place goes on its own path at every fourth tick.
   spec is_new = round.tick != old @recorded_tick
-  spec is_due = is_new and round.has_begun() and round.tick % 4 == 0
+  spec is_due = is_new and round.dabs.size > 0 and round.tick % 4 == 0
   claim every ant in round.world.marching {
     if is_due { @paths[ant.id] == (old @paths)[ant.id] + [ant.place()] }
   }

@@ -36,7 +36,7 @@ pub type World {
   // No ant ever stands on a root, in a puddle or off the field.
   claim every ant in @marching { @terrain.is_open(ant.place()) }
 
-pub spec fn are_in_order(ants: [Ant]) -> Bool {
+spec fn are_in_order(ants: [Ant]) -> Bool {
   every later in 0..ants.size {
     every earlier in 0..later { ants[earlier].id < ants[later].id }
   }
