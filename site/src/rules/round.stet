@@ -31,6 +31,7 @@ pub type Round {
   claim @world.marching.size + @world.home == @level.mills.sum(mill => mill.ants)
   // Nobody draws more strokes than they have drops, and each stroke is short and unbroken.
   claim @dabs.count(dab => dab.begins_stroke()) <= @level.drops
+  claim every dab in @dabs { 0 <= dab.step < 26 }
   claim every i, dab in @dabs { dab.begins_stroke() or (i > 0 and dab.follows(@dabs[i - 1])) }
   claim every method { identical(@level, old @level) }
 
