@@ -37,35 +37,59 @@ Some things that you might not expect:
 ## Its rules
 
 These are proved, for every level and every way of playing. The proofs are about the code in
-site/src/rules, and cover calls that return.
+site/src/rules, and cover calls that return. They stop where the page takes over: that it calls
+these rules at the right times, and draws what they say, is only tested.
 
 - **No ant is lost or made up.** The ants marching and the ants home always add up to the level's
-  number. An ant is counted home just when it steps into the nest, and the count never falls.
+  number, and no ant marches twice. An ant is counted home just when it steps into the nest, and the
+  count never falls.
 - **The same strokes at the same ticks give the same result.** A round's ants and scent are always
   what one function gives for its level, its dabs of scent and its tick.
+- **A replay gets to the very same round,** however late its strokes were drawn, and a link that's
+  made of a round reads back with the same level and dabs. That making the link never panics is only
+  tested.
 - **Ants steer only by what's near them.** An ant, which carries its own seed, takes the same step
   in any two worlds whose scent and obstacles agree within 39 units of it each way. The field is 960
   by 720.
 - **They prefer strong trails and gentle turns.** Of the five ways that an ant feels, it never picks
   one over an open way that's stronger and no sharper, or gentler and no weaker, and never picks a
-  blocked way while one is open. That its feelers point the right way is only tested.
+  blocked way while one is open. It turns by that way's amount, give or take a wobble of at most two
+  degrees, and takes a stride. It pivots on the spot only if that stride is blocked. That its
+  feelers and its stride point the right way, and that the wobble is even, is only tested.
+- **They strengthen what they follow.** After each tick, the spot under a marching ant smells
+  stronger than it did, or as strong as scent gets.
+- **Scent fades, and comes from nowhere else.** A round starts with none but on its mills' rings.
+  Each tick takes a 240th of it, rounded up, or a 70th on damp ground. Beyond 36 units from the
+  nest's rim, only a footprint or a dab adds any.
+- **A dab lays a strong spot where it's drawn, and nothing more than 12 units away.** That's
+  measured to the middles of the ground's cells, which are 4 units across.
 - **Drawing moves no ant, and changes nothing in the world but the scent.** The ground keeps one
   strength for each spot, with no record of who laid it, so ants can't treat yours differently.
-- **No ant stands on blocked ground.** That roots, puddles and the field's edge block the right
-  ground is only tested.
+- **No ant stands on blocked ground,** and the ground is blocked just under the discs of a root or a
+  puddle, and at the field's edge. That the discs follow a shape's curve is only tested. That no
+  mill starts on blocked ground is checked each time a level is set up.
 - **Nobody draws more strokes than they have drops,** even by a forged link, and a stroke is at most
-  26 dabs, each close to the one before.
-- **Recording a round never lowers a best result.**
+  26 dabs, each close to the one before. Any other dab on the field is accepted while the round
+  lasts. That a stroke's dabs follow the pointer is only tested.
+- **A round ends just when every ant is home or its time is up,** or after 45 seconds with no
+  stroke. Nothing in it changes after that.
+- **Every ant is tracked.** Each call that records a fourth tick, from the first stroke on, adds
+  every marching ant's place to its own path, and nothing else. Painting the paths is only tested.
+- **The stars are as "How to play" says,** and recording a round never lowers a best result.
 
 These are only tested:
 
-- Scent fades in play, ants strengthen what they follow, and a stroke along the march empties a mill
-  where one across or against it doesn't.
-- Each level's mills hold together when left alone, and its hint earns three stars when it's drawn
-  exactly, at once. A rougher copy usually works, but the ants do wobble.
-- A replay or a link ends as its round did, at another frame rate too.
-- Spotting a new mill, the stars' thresholds, and all that the page shows and does with a pointer,
-  a finger or the keys.
+- A stroke along the march empties a mill where one across or against it doesn't, and each level's
+  mills hold together when left alone.
+- Each hint earns three stars when it's drawn exactly, at once. The ants are chaotic, so at other
+  times it can lose. In 20 fixed tries, from 2 to 40 seconds in, it earns three stars at least 18
+  times when drawn exactly in a pause, and 16 when drawn at a hand's pace and up to 5 units off.
+- An old link is refused or ends just as it did. That's tested on ten sample links, which cover
+  every level, down to the scent on each spot.
+- On the page, a replay or a link ends as its round did, at another frame rate too, and earns no
+  stars.
+- Spotting a new mill, and all that the page shows, saves and does with a pointer, a finger or the
+  keys.
 
 Nothing checks how the chimes sound.
 
@@ -78,7 +102,8 @@ Nothing checks how the chimes sound.
   strokes, and most of the files beside them are views.
 
 If you change how ants behave, or change a level, raise `version` in rules/recording.stet, so that
-older links are refused.
+older links are refused. The sample links in rules/old_links.txt fail their test until you do, and
+rules/recording.tests says how to add the new version's. A hint can change without that.
 
 The page uses Stet's look, icons, toasts and shortcuts. It leaves out widgets/tabs for the levels,
 since an arrow key would throw away the round in play, and widgets/dialog for the results, which
