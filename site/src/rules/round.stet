@@ -31,8 +31,9 @@ pub type Round {
   claim @world.marching.size + @world.home == @level.mills.sum(mill => mill.ants)
   // Nobody draws more strokes than they have drops, and each stroke is short and unbroken.
   claim @dabs.count(dab => dab.begins_stroke()) <= @level.drops
-  claim every dab in @dabs { 0 <= dab.step < 26 }
   claim every i, dab in @dabs { dab.begins_stroke() or (i > 0 and dab.follows(@dabs[i - 1])) }
+  // Step's range gives this already, so it's only here to stop that from growing unnoticed.
+  claim every dab in @dabs { 0 <= dab.step < 26 }
   claim every method { identical(@level, old @level) }
 
 // The world as a function of the level, the dabs and the tick, and of nothing else. It's none if
