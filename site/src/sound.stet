@@ -9,9 +9,17 @@ live is_on = storage.slot("ant-mill.sound", true)
 
 var audio: AudioContext? = none
 
-// A browser allows sound only after a click or a key press, so call this for each of those.
-pub fn wake() {
+// A browser allows sound only after a click or a key press, so call this for each of those. Some
+// keys don't count, such as Shift, and then the wait here lasts until a press that does.
+pub action wake() {
+  restart if running
+
   if @audio is none and window.supports("AudioContext") { @audio = AudioContext() }
+  context = @audio else return
+  if context.state == :running { return }
+
+  // The game goes on without sound if the device has none to give.
+  await context.resume() catch _ {}
 }
 
 task chime_for_arrivals {
