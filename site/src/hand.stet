@@ -1,4 +1,6 @@
 // Turns what the player does with a mouse, a pen or a finger into strokes.
+import browser
+
 import ./draw/camera { Camera }
 import ./game
 import ./rules/geometry { Point }
@@ -27,10 +29,13 @@ task let_go_on_blur {
 }
 
 pub fn press(event: PointerEvent) {
+  // If this pointer has the grip already, its release was never reported.
+  lift(event)
   if event.button == 0 and @grip == :lifted { @grip = :pressed(event.id, place_of(event)) }
 }
 
 pub fn move(event: PointerEvent) {
+  if not is_down(event) { return lift(event) }
   place = place_of(event)
   if @grip is :pressed(pointer, start)
       and pointer == event.id
@@ -47,6 +52,16 @@ pub fn lift(event: PointerEvent) {
     else => {}
   }
 }
+
+// No pointerup comes if a context menu swallows it, or while another of a mouse's buttons is down.
+fn is_down(event: PointerEvent) -> Bool {
+  // A finger can't hover.
+  if event.touch { return true }
+  details = browser.event_of(event.handle)?.as<MouseEvent>() else panic("it's a pointer's event")
+  (details.buttons & main_button) != 0
+}
+
+const main_button = 1
 
 fn place_of(event: PointerEvent) -> Point {
   Camera { width: event.width, height: event.height }.place_at(event.x, event.y)
