@@ -63,3 +63,16 @@ test "switching to another window ends the stroke" {
   point_to(tab, 740, 420)
   expect has_scent(tab, 620, 420) and not has_scent(tab, 700, 420)
 }
+
+test "a drag doesn't carry on a stroke that the keyboard has drawn since" {
+  tab = open_game()
+  tab.click("Pause")
+  point_to(tab, 600, 420)
+  tab.pointer_down()
+  point_to(tab, 640, 420)
+
+  // This stroke goes from (330, 400) to (360, 400).
+  for key in ["enter", "right", "right", "enter"] { tab.press_in(css("#ants"), key) }
+  point_to(tab, 680, 420)
+  expect figure(tab, "drops") == 1 and not has_scent(tab, 500, 409)
+}
