@@ -1,6 +1,7 @@
-import test_tabs { css, wait }
+import test_tabs { BrowserTab, css, wait }
 
 import ./player { drag, figure, has_scent, open_game, pixel, point_to, scores }
+import ./rules/recording { from_code }
 
 with test_tabs
 
@@ -75,4 +76,59 @@ test "a drag doesn't carry on a stroke that the keyboard has drawn since" {
   for key in ["enter", "right", "right", "enter"] { tab.press_in(css("#ants"), key) }
   point_to(tab, 680, 420)
   expect figure(tab, "drops") == 1 and not has_scent(tab, 500, 409)
+}
+
+type Tool = mouse | finger | keys
+
+// Each tool draws to the right along a row of its own, and the keys begin at the mill's middle.
+table row(tool: Tool) -> Int {
+  :mouse  => 180
+  :finger => 540
+  :keys   => 400
+}
+
+fn begin_with(tab: BrowserTab, tool: Tool) {
+  match tool {
+    :mouse => {
+      point_to(tab, 560, row(tool))
+      tab.pointer_down()
+    }
+    :finger => tab.finger_down(css("#ants"), pixel(tab, 560), pixel(tab, row(tool)))
+    :keys => for key in ["enter", "right", "right", "enter"] { tab.press_in(css("#ants"), key) }
+  }
+
+  move_with(tab, tool, 600)
+}
+
+fn move_with(tab: BrowserTab, tool: Tool, x: Int) {
+  match tool {
+    :mouse => point_to(tab, x, row(tool))
+    :finger => tab.finger_move(css("#ants"), pixel(tab, x), pixel(tab, row(tool)))
+    :keys => {}
+  }
+}
+
+test "whichever tools draw at once, each stroke stays on the row that it began on" {
+  set_time_limit(120s)
+  (first, second) = (each(Tool.all), each(Tool.all))
+  if first == second { return }
+  tab = open_game()
+  tab.click("Pause")
+  begin_with(tab, first)
+  begin_with(tab, second)
+  move_with(tab, first, 640)
+  move_with(tab, second, 640)
+  tab.press("p")
+  tab.press("f")
+  wait(12s)
+  tab.press_in("Copy link", "enter")
+  dabs = from_code(tab.copied()?.cut('=').1 else "")?.dabs else panic("the link doesn't open")
+
+  // A second pointer does nothing, but the keys work beside either.
+  rows = dabs.filter(dab => dab.begins_stroke()).map(dab => dab.place.y)
+  expect rows
+    == if first == :keys or second == :keys { [row(first), row(second)] } else { [row(first)] }
+  for i in 1..dabs.size {
+    expect dabs[i].begins_stroke() or dabs[i].place.y == dabs[i - 1].place.y
+  }
 }
