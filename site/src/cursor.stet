@@ -47,8 +47,8 @@ fn mark() {
   here = current_place()
   @place = here
   if @start.take() is some(from) {
-    if from.distance(here) >= shortest_stroke and game.begin_stroke(from) {
-      game.extend_stroke(here)
+    if from.distance(here) >= shortest_stroke and game.begin_stroke(from) is some(stroke) {
+      game.extend_stroke(stroke, here)
     }
   } else if game.can_draw {
     @start = here

@@ -68,9 +68,21 @@ pub fn watch(take script: Recording) {
   @script = script
 }
 
-pub fn begin_stroke(place: Point) -> Bool { @can_draw and @round.begin_stroke(place) }
+// Whoever begins a stroke is given this, and needs it to carry the stroke on.
+pub type Stroke { attempt: Int, drops_left: Int }
 
-pub fn extend_stroke(target: Point) { @round.extend_stroke(target) }
+fn latest_stroke() -> Stroke { Stroke { attempt: @attempt, drops_left: @round.drops_left() } }
+
+// A stroke is over once another has begun, or the round has started afresh.
+pub fn is_latest(stroke: Stroke) -> Bool { stroke == latest_stroke() }
+
+pub fn begin_stroke(place: Point) -> Stroke? {
+  if @can_draw and @round.begin_stroke(place) { latest_stroke() } else { none }
+}
+
+pub fn extend_stroke(stroke: Stroke, target: Point) {
+  if is_latest(stroke) { @round.extend_stroke(target) }
+}
 
 // A hidden tab gets no frames, so a longer gap than this many milliseconds counts as this one.
 const longest_frame = 250.0

@@ -2,16 +2,16 @@
 import browser
 
 import ./draw/camera { Camera }
-import ./game
+import ./game { Stroke }
 import ./rules/geometry { Point }
 import ./rules/stroke { shortest_stroke }
 
 // Only the pointer that began a stroke can carry it on, so a second finger does nothing.
-type Grip = lifted | pressed(pointer: Int, at: Point) | drawing(pointer: Int)
+type Grip = lifted | pressed(pointer: Int, at: Point) | drawing(pointer: Int, stroke: Stroke)
 
 var grip = Grip.lifted
 
-pub live is_drawing = @grip is :drawing(_)
+pub live is_drawing = @grip is :drawing(_, stroke) and game.is_latest(stroke)
 
 // A stroke doesn't carry over into the next attempt.
 task let_go {
@@ -40,15 +40,21 @@ pub fn move(event: PointerEvent) {
   if @grip is :pressed(pointer, start)
       and pointer == event.id
       and start.distance(place) >= shortest_stroke {
-    @grip = if game.begin_stroke(start) { :drawing(pointer) } else { :lifted }
+    @grip = if game.begin_stroke(start) is some(stroke) {
+      :drawing(pointer, stroke)
+    } else {
+      :lifted
+    }
   }
 
-  if @grip == :drawing(event.id) { game.extend_stroke(place) }
+  if @grip is :drawing(pointer, stroke) and pointer == event.id {
+    game.extend_stroke(stroke, place)
+  }
 }
 
 pub fn lift(event: PointerEvent) {
   match @grip {
-    :pressed(pointer, _) | :drawing(pointer) if pointer == event.id => @grip = :lifted
+    :pressed(pointer, _) | :drawing(pointer, _) if pointer == event.id => @grip = :lifted
     else => {}
   }
 }
