@@ -24,6 +24,14 @@ test "a click or a twitch costs nothing, and doesn't start the clock" {
   expect scores(tab) == ["0", "150", "3", "45 s"]
 }
 
+test "a drag can begin at the very edge of the field" {
+  tab = open_game()
+  tab.point_at(css("#ants"), pixel(tab, 600), tab.bounding_box(css("#ants")).height - 0.2)
+  tab.pointer_down()
+  point_to(tab, 600, 640)
+  expect figure(tab, "drops") == 2 and has_scent(tab, 600, 680)
+}
+
 test "with no drops left, a drag lays nothing" {
   tab = open_game()
   for y in [400, 440, 480] { drag(tab, [(600, y), (640, y)]) }
