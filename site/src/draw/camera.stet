@@ -12,6 +12,9 @@ fn Camera.scale(self) -> F64 { max(@width, @height) / F64(field_width) }
 
 // The place on the field that's under a pixel.
 pub fn Camera.place_at(self, x: F64, y: F64) -> Point {
+  // A stroke can begin anywhere on the canvas, whatever its size and whichever way it's turned.
+  claim if 0.0 <= x < @width and 0.0 <= y < @height { result.is_on_field() }
+
   (across, down) = (nearest(x / @scale()), nearest(y / @scale()))
   if @is_turned() { point(down, field_height - across) } else { point(across, down) }
 }
