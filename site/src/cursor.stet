@@ -1,6 +1,6 @@
 // Drawing by keyboard. The arrows move a cursor, and Enter marks a stroke's start and then its end.
 import ./game
-import ./rules/geometry { Point, field_height, field_width, point }
+import ./rules/geometry { Point, point }
 import ./rules/stroke { shortest_stroke }
 
 // The cursor only shows once a key has been used.
@@ -40,7 +40,7 @@ fn current_place() -> Point { @place else game.round.level.mills[0].ring.center 
 fn move_by(right: Int, down: Int, is_turned: Bool) {
   (x, y) = if is_turned { (down, -right) } else { (right, down) }
   from = current_place()
-  @place = point((from.x + x).clamp(0, field_width - 1), (from.y + y).clamp(0, field_height - 1))
+  @place = point(from.x + x, from.y + y).nearest_on_field()
 }
 
 fn mark() {

@@ -16,7 +16,10 @@ pub fn Camera.place_at(self, x: F64, y: F64) -> Point {
   claim if 0.0 <= x < @width and 0.0 <= y < @height { result.is_on_field() }
 
   (across, down) = (nearest(x / @scale()), nearest(y / @scale()))
-  if @is_turned() { point(down, field_height - across) } else { point(across, down) }
+  place = if @is_turned() { point(down, field_height - across) } else { point(across, down) }
+
+  // Rounding can take a pixel at the edge just off the field.
+  if 0.0 <= x < @width and 0.0 <= y < @height { place.nearest_on_field() } else { place }
 }
 
 fn nearest(units: F64) -> Int { units.round().to_int_clamped(-10_000, 10_000) }

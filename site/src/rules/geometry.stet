@@ -12,6 +12,10 @@ pub fn point(x: Int, y: Int) -> Point { Point { x, y } }
 
 pub fn Point.is_on_field(self) -> Bool { 0 <= @x < field_width and 0 <= @y < field_height }
 
+pub fn Point.nearest_on_field(self) -> Point {
+  point(@x.clamp(0, field_width - 1), @y.clamp(0, field_height - 1))
+}
+
 pub fn Point.squared_distance(self, other: Point) -> Int {
   (@x - other.x) * (@x - other.x) + (@y - other.y) * (@y - other.y)
 }

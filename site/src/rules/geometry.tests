@@ -5,6 +5,8 @@ expect turned(5, -10) == 715 and turned(715, 10) == 5
 
 expect point(0, 0).cell() == 0 and point(959, 719).cell() == cell_count - 1
 expect point(-1, 5).cell() is none and point(960, 5).cell() is none
+expect point(-3, 720).nearest_on_field() == point(0, 719)
+expect point(960, 5).nearest_on_field() == point(959, 5)
 expect middle_of(241) == point(6, 6)
 
 test "a circle covers just the cells whose middles it holds" (x: i8, y: i8, radius: u8) {
