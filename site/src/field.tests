@@ -32,6 +32,13 @@ test "on its side, the arrow keys still move the cursor the way they point" {
   expect has_scent(tab, 360, 330) and not has_scent(tab, 280, 330) and figure(tab, "drops") == 2
 }
 
+test "in half of a phone's screen, the field still fills the width" {
+  tab = open_game()
+  tab.resize(400, 390)
+  wait(400ms)
+  expect tab.bounding_box(css("#ants")).width > 340.0
+}
+
 test "random clicks, keys and reloads break nothing" {
   set_time_limit(120s)
   open_game().run_random_steps(40)
