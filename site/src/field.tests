@@ -1,6 +1,6 @@
-import test_tabs { css, wait }
+import test_tabs { BrowserTab, css, wait }
 
-import ./player { drag, figure, has_scent, open_game }
+import ./player { drag, draw_exit, figure, has_scent, open_game }
 
 with test_tabs
 
@@ -37,6 +37,33 @@ test "in half of a phone's screen, the field still fills the width" {
   tab.resize(400, 390)
   wait(400ms)
   expect tab.bounding_box(css("#ants")).width > 340.0
+}
+
+// The field has its own shape and room to draw in, and nothing covers it or runs off the side.
+fn expect_room(tab: BrowserTab, width: Int, height: Int) {
+  tab.resize(width, height)
+  wait(200ms)
+  field = tab.bounding_box(css(".field"))
+  (long, short) = (max(field.width, field.height), min(field.width, field.height))
+  expect long >= 200.0 and (short - long * 0.75).abs() < 1.0
+  expect width <= height or field.height <= F64(height)
+  expect not tab.overflows_horizontally(css("html"))
+  expect tab.bounding_boxes(css("button, dl, p")).all(box => not box.overlaps(field))
+}
+
+test "the field and its picture have room in a window of any shape" {
+  set_time_limit(120s)
+  tab = open_game()
+  if each(false, true) {
+    draw_exit(tab)
+    tab.click("Fast")
+    wait(6s)
+    expect tab.is_visible("Try again")
+  }
+
+  for width in [320, 400, 480, 600, 601, 700, 1280] {
+    for height in [200, 320, 390, 560, 561, 600, 1000] { expect_room(tab, width, height) }
+  }
 }
 
 test "random clicks, keys and reloads break nothing" {
