@@ -69,8 +69,8 @@ h1 { margin: 0; font-size: 2.1rem }
 
 .field:has(:focus-visible) { outline: 2px solid var(--amber) }
 
-/* On an upright screen the panel's parts go above and below the field. */
-@media (orientation: portrait) {
+/* On an upright or a narrow screen the panel's parts go above and below the field. */
+@media (orientation: portrait), (max-width: 600px) {
   .game {
     grid-template: "header" "levels" "score" "stage" "advice" "controls" "notes" / minmax(0, 1fr);
     gap: 0.5rem;
@@ -91,7 +91,12 @@ h1 { margin: 0; font-size: 2.1rem }
   .field { aspect-ratio: 3 / 4; width: min(100%, max(17rem, (100dvh - 19.5rem) * 3 / 4)); margin: auto }
 }
 
-@media (orientation: landscape) and (max-height: 560px) {
+/* In a split screen, or zoomed in, the whole field still fits in the window. */
+@media (orientation: landscape) and (max-width: 600px) {
+  .field { width: min(100%, (100dvh - 1rem) * 4 / 3); margin: auto }
+}
+
+@media (orientation: landscape) and (min-width: 601px) and (max-height: 560px) {
   .game { gap: 0.5rem 1rem; max-width: calc((100dvh - 1rem) * 4 / 3 + 21rem); padding: 0.5rem }
   .game > header p { display: none }
   h1 { font-size: 1.4rem }

@@ -21,7 +21,7 @@ button[aria-current=true] { background: #3d2c17; box-shadow: inset 0 0 0 1.5px v
 small { color: #54493f; font-size: 0.55rem }
 small b { color: var(--amber); font-weight: inherit }
 
-@media (orientation: portrait), (max-height: 560px) {
+@media (orientation: portrait), (max-width: 600px), (max-height: 560px) {
   nav { gap: 0.2rem }
   p { font-size: 1rem }
   button { height: 2.3rem }

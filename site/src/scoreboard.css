@@ -42,7 +42,7 @@ dd {
 
 .drops :global(.spent) { color: #5b524a; fill: transparent }
 
-@media (orientation: portrait), (max-height: 560px) {
+@media (orientation: portrait), (max-width: 600px), (max-height: 560px) {
   .scoreboard { grid-template-columns: 1fr 1.3fr 1.5fr 1fr; gap: 0.5rem; padding: 0.35rem 0.7rem }
   dt { font-size: 0.62rem }
   dd { font-size: 1.2rem }
