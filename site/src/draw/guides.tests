@@ -1,7 +1,8 @@
 import test_tabs { BrowserTab, wait }
 
-import ../player { color, open_game, point_to }
+import ../player { color, drag, figure, open_game, point_to }
 import ../rules/geometry { point }
+import ../rules/levels { levels }
 
 with test_tabs
 
@@ -17,4 +18,27 @@ test "the hint is still there once the player has begun to trace it" {
   tab.pointer_down()
   point_to(tab, 350, 297)
   expect shows_arrowhead(tab, point(520, 274))
+}
+
+test "each arrow of each hint shows until its stroke is finished, even on the last drop" {
+  set_time_limit(120s)
+  index = each(0..levels.size)
+  level = levels[index]
+  tab = open_game()
+  tab.click("Level {index + 1}, {level.name}")
+  tab.click("Pause")
+  if index > 0 { tab.click("Hint") }
+  for _ in level.hint.size..level.drops { drag(tab, [(920, 690), (940, 690)]) }
+  for points in level.hint {
+    tip = points[points.size - 1]
+    expect shows_arrowhead(tab, tip)
+    point_to(tab, points[0].x, points[0].y)
+    tab.pointer_down()
+    point_to(tab, (points[0].x + points[1].x) / 2, (points[0].y + points[1].y) / 2)
+    expect shows_arrowhead(tab, tip)
+    tab.pointer_up()
+    expect not shows_arrowhead(tab, tip)
+  }
+
+  expect figure(tab, "drops") == 0
 }
