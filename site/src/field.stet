@@ -64,7 +64,7 @@ fn draw_frame(pen: Pen, haze: Haze, sheet: AntSheet) {
   marks.draw_strokes(pen, game.round.dabs, game.round.tick)
   sheet.draw_arrivals(pen, game.round, game.tracks.arrivals, game.spare_ticks)
   sheet.draw_marching(pen, game.round, game.spare_ticks)
-  if game.shows_hint and game.round.drops_left() > 0 { guides.draw_hint(pen, game.round) }
+  if game.shows_hint { guides.draw_hint(pen, game.round, hand.is_drawing) }
   for mill in game.new_mills { marks.draw_warning(pen, mill, game.round.tick) }
   if cursor.place is some(place) { marks.draw_cursor(pen, place, cursor.start) }
   if hand.is_drawing { marks.draw_gauge(pen, game.round) }

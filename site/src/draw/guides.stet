@@ -42,10 +42,14 @@ fn draw_spin(pen: Pen, mill: Mill, tick: Int) {
   pen.restore()
 }
 
-// A stroke of the hint is left out once the player has begun one near its start.
-pub fn draw_hint(pen: Pen, round: Round) {
+// A stroke of the hint is left out once the player has finished one from near its start, or has
+// finished with every drop. It stays while they're drawing, so that they can trace it.
+pub fn draw_hint(pen: Pen, round: Round, is_drawing: Bool) {
+  starts = round.dabs.filter(dab => dab.begins_stroke())
+  finished = starts[..starts.size - Int(is_drawing)]
+  if finished.size == round.level.drops { return }
   for points in round.level.hint {
-    is_drawn = round.dabs.any(dab => dab.begins_stroke() and dab.place.is_within(35, points[0]))
+    is_drawn = finished.any(dab => dab.place.is_within(35, points[0]))
     if not is_drawn { draw_arrow(pen, points, round.tick) }
   }
 }
