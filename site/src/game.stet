@@ -71,7 +71,9 @@ pub fn watch(take script: Recording) {
 // Whoever begins a stroke is given this, and needs it to carry the stroke on.
 pub type Stroke { attempt: Int, drops_left: Int }
 
-fn latest_stroke() -> Stroke { Stroke { attempt: @attempt, drops_left: @round.drops_left() } }
+fn latest_stroke() -> Stroke {
+  Stroke { attempt: @attempt, drops_left: @round.drops_left() }
+}
 
 // A stroke is over once another has begun, or the round has started afresh.
 pub fn is_latest(stroke: Stroke) -> Bool { stroke == latest_stroke() }

@@ -25,7 +25,13 @@ pub type Seed = Int where 0 <= it < seed_modulus
 // x and y are in grains.
 pub data Ant { id: Int, x: Int, y: Int, heading: Heading, lane: Lane, seed: Seed }
 
-pub fn Ant.place(self) -> Point { point(@x / grains, @y / grains) }
+pub fn Ant.place(self) -> Point {
+  // The place that the rules go by is the unit that the ant is drawn in.
+  claim if @x >= 0 { result.x * grains <= @x < (result.x + 1) * grains }
+  claim if @y >= 0 { result.y * grains <= @y < (result.y + 1) * grains }
+
+  point(@x / grains, @y / grains)
+}
 
 // Returns the ant as it is a tick later.
 pub fn Ant.step(self, terrain: Terrain, scent: Scent) -> Ant {
@@ -34,14 +40,14 @@ pub fn Ant.step(self, terrain: Terrain, scent: Scent) -> Ant {
   claim (result.x - @x).abs() <= stride * grains and (result.y - @y).abs() <= stride * grains
 
   // It turns as its feelers decide, give or take its wobble, and takes a stride that way. It stays
-  // put and pivots only if the stride would end on blocked ground.
+  // put, and pivots by 30 degrees, only if the stride would end on blocked ground.
   spec turn = steering.choose(@sense(terrain, scent)).turn
   spec aim = (@heading + turn + wobble(result.seed)).floor_mod(full_turn)
   spec ahead = Ant { ..self, x: @x + direction(aim).x * stride, y: @y + direction(aim).y * stride }
   claim if terrain.is_open(ahead.place()) {
     result.heading == aim and result.x == ahead.x and result.y == ahead.y
   } else {
-    angle_between(result.heading, aim) == pivot and result.x == @x and result.y == @y
+    angle_between(result.heading, aim) == 60 and result.x == @x and result.y == @y
   }
 
   // An ant that's walking never swerves by more than nine degrees in a tick.

@@ -26,6 +26,11 @@ pub table Goal | label: Str {
 }
 
 pub fn Outcome.meets(self, goal: Goal) -> Bool {
+  // Each star that's lit is the one whose goal was met.
+  claim if goal == :half { result == (@home >= @marching) }
+  claim if goal == :nine_tenths { result == (@home >= 9 * @marching) }
+  claim if goal == :thrifty { result == (@home >= 9 * @marching and @drops_left > 0) }
+
   is_nearly_all = @home * 10 >= @ants() * 9
   match goal {
     :half => @home * 2 >= @ants()

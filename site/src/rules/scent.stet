@@ -14,6 +14,9 @@ pub fn Scent.new() -> Scent { Scent { cells: List.filled(cell_count, 0) } }
 pub fn Scent.strength(self, cell: Cell) -> Strength { @cells[cell] }
 
 pub fn Scent.at(self, place: Point) -> Strength {
+  // An ant smells just what's been laid and hasn't faded.
+  claim result == if place.cell() is some(cell) { @strength(cell) } else { 0 }
+
   if place.cell() is some(cell) { @cells[cell] } else { 0 }
 }
 

@@ -36,7 +36,14 @@ pub fn Terrain.new(roots: [Shape], puddles: [Shape]) -> Terrain {
   terrain
 }
 
-pub fn discs_of(shapes: [Shape]) -> List<Circle> { shapes.flat_map(it => it.slices()) }
+pub fn discs_of(shapes: [Shape]) -> List<Circle> {
+  // Every disc that's drawn stops the ants, and no other does.
+  claim every disc: Circle {
+    result.has(disc) == any it in shapes { it.slices().has(disc) }
+  }
+
+  shapes.flat_map(it => it.slices())
+}
 
 // Ground is blocked just where there's a root, a puddle or the edge, and damp just round a puddle.
 pub spec fn ground_of(cell: Cell, wood: [Circle], pools: [Circle]) -> Ground {
@@ -78,5 +85,8 @@ fn Terrain.cover(edit self, patch: Circle, ground: Ground) {
 pub fn Terrain.ground(self, cell: Cell) -> Ground { @cells[cell] }
 
 pub fn Terrain.is_open(self, place: Point) -> Bool {
+  // Ants can walk on any ground that's dry or damp, and nowhere else.
+  claim result == (place.cell() is some(cell) and @ground(cell) is :dry | :damp)
+
   place.cell() is some(cell) and @cells[cell] != :blocked
 }
