@@ -173,6 +173,17 @@ pub fn Round.extend_stroke(edit self, target: Point) {
   claim @drops_left() == old @drops_left()
   claim @world.marching == old @world.marching and @tick == old @tick
 
+  // It keeps the dabs that there were, and each new one is the next on the way to the target.
+  claim @dabs.size >= old @dabs.size and @dabs[..old @dabs.size] == old @dabs
+  claim every i in old @dabs.size..@dabs.size {
+    i > 0 and stroke.toward(@dabs[i - 1].place, target) == @dabs[i].place
+  }
+
+  // It stops only at the target, at its 26th dab, at the field's edge or at the end of the round.
+  claim if @dabs.last() is some(tip) and stroke.toward(tip.place, target) is some(next) {
+    tip.step == 25 or not next.is_on_field() or @is_over()
+  }
+
   while @dabs_left() > 0 {
     last = @dabs[@dabs.size - 1]
     place = stroke.toward(last.place, target) else return

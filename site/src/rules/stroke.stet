@@ -1,5 +1,7 @@
 // A stroke is a short row of dabs of scent. One drop makes one stroke.
-import ./geometry { Point, is_near, point }
+import ./geometry { Point, is_near, point, squared_gap }
+
+part proofs/stroke
 
 pub const dabs_per_stroke = 26
 pub const dab_spacing = 8
@@ -23,13 +25,28 @@ pub fn Dab.follows(self, previous: Dab) -> Bool {
 
 // Where the next dab goes as a stroke heads for `target`, or none if that's too near.
 pub fn toward(from: Point, target: Point) -> Point? {
+  // Unless the target is less than a spacing away, the next dab is close by, and nearer to it.
+  claim (result is none) == (squared_gap(from, target) < 8 * 8)
+  claim if result is some(place) {
+    is_near(place, 9, from) and squared_gap(place, target) < squared_gap(from, target)
+  }
+
   // The distance is in sixteenths, since a whole number would be too rough for a short one.
   distance = (from.squared_distance(target) * 256).isqrt()
   if distance < dab_spacing * 16 { return none }
-  point(from.x + share(target.x - from.x, distance), from.y + share(target.y - from.y, distance))
+  (across, down) = (target.x - from.x, target.y - from.y)
+  (x, y) = (share(across, distance), share(down, distance))
+  proof is_one_spacing_nearer(across, down, distance, x, y)
+  point(from.x + x, from.y + y)
 }
 
 // The part of an offset that one spacing covers, to the nearest unit.
 fn share(offset: Int, distance: Int) -> Int {
+  claim if distance > 0 { is_share(result, offset, distance) }
+
   (offset * dab_spacing * 32 + distance).floor_div(distance * 2)
+}
+
+spec fn is_share(part: Int, offset: Int, distance: Int) -> Bool {
+  distance * (2 * part - 1) <= 256 * offset < distance * (2 * part + 1)
 }
