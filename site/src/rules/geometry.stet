@@ -93,8 +93,6 @@ pub fn Circle.cells(self) -> List<Cell> {
   }
 
   for row in top..bottom {
-    invariant are_cells_before(found, self, row * columns)
-
     for column in left..right {
       invariant are_cells_before(found, self, row * columns + column)
 

@@ -13,11 +13,13 @@ proof fn is_one_spacing_nearer(across: Int, down: Int, distance: Int, x: Int, y:
   (u, v) = (max(2 * x.abs() - 1, 0), max(2 * y.abs() - 1, 0))
   share_is_bounded(x, across, distance)
   share_is_bounded(y, down, distance)
+
+  // That's 16 half units in all, but for the distance having been rounded down.
   prove 256 * (distance + 1) * (distance + 1) <= 261 * distance * distance
-  prove distance * distance * (u * u + v * v) < 261 * distance * distance
   prove u * u + v * v < 261
+
+  // So there are only a few pairs left to try.
   prove -8 <= x <= 8 and -8 <= y <= 8
-  prove x != 0 or y != 0
 }
 
 proof fn share_is_bounded(part: Int, offset: Int, distance: Int) {
@@ -27,7 +29,4 @@ proof fn share_is_bounded(part: Int, offset: Int, distance: Int) {
   claim distance * distance * halves * halves <= 65_536 * offset * offset
   claim if part == 0 { 65_536 * offset * offset <= distance * distance }
   claim if part != 0 { (offset - part) * (offset - part) < offset * offset }
-
-  prove 0 <= distance * halves <= 256 * offset.abs()
-  prove 0 <= part <= offset or offset <= part <= 0
 }
