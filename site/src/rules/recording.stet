@@ -92,7 +92,8 @@ fn Recording.link(self) -> Link {
   Link { version, level: @level, dabs }
 }
 
-// Returns none if the code is damaged, or if its round would never begin.
+// Returns none if the code can't be read, or if its round would never begin. There's no checksum,
+// so a code with a wrong letter may be read as another round.
 pub fn from_code(code: Str) -> Recording? {
   link = try bytes.try_decode<Link>(try codec.from_base64_exact(code, codec.base64_url_safe))
   link.recording()

@@ -70,6 +70,26 @@ test "a link is refused if it's cut short, from another version, or would never 
 
 test "no text makes the reader panic" (junk: List<u8>) { _ = from_code(codec.base64_url(junk)) }
 
+// Junk doesn't get past a link's first few bytes, so this damages a real one.
+test "a link with any one byte changed is refused, or is a round that begins on a real level" {
+  real = bytes.encode(Recording { level: 7, dabs: [dab(3, 300, 0), dab(4, 308, 1)] }.link())
+  var opened = 0
+  for at in 0..real.size {
+    for byte in 0..256 {
+      var damaged = copy real
+      damaged[at] = u8(byte)
+      recording = from_code(codec.base64_url(damaged)) else continue
+      first = recording.dabs[0]
+      expect recording.level < 8 and recording.dabs.all(it => it.step < 26)
+      expect first.step == 0 and first.tick < 1350 and first.place.x < 960 and first.place.y < 720
+      opened += 1
+    }
+  }
+
+  // At each place, one of the bytes is the real one.
+  expect opened >= real.size
+}
+
 // Links from every version so far, one to a line: the ants that got home, a fingerprint of how the
 // round ended, and the link's code. Friends hold links like these, so never change or remove a
 // line. If one plays out differently, raise `version`, and add the lines that this prints:
