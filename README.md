@@ -8,9 +8,23 @@ It's a web page, written in Stet. Stet's pages are experimental, and this one ha
 Chromium.
 
     stet run --watch    # serves it at http://127.0.0.1:8080, with Node 22.15 or later
-    stet test           # the page's tests need Chromium
+    stet test           # the page's tests need Chromium, and --scripts needs Python 3 too
     stet prove
     stet release        # writes the site to site/dist
+
+## Questions for the owner
+
+- **Should starting another mill cost a star?** The spec says to lead the ants home "without
+  starting another". Today it brings a warning and a line in the results, and only the ants home and
+  the drops left count toward stars. So a round can end in a new mill and still earn one.
+- **Should a link have a checksum?** One that's cut short is refused, but about one wrong letter in
+  three makes it replay a different round, with no warning. A checksum would need a new kind of
+  link.
+- **Should the browser keep a player's last or best round?** It keeps only their stars and their
+  count, so a reload, a restart or another level loses the picture and the replay, unless they've
+  saved the one or copied a link to the other.
+- **Should the keyboard be able to bend a stroke?** Its strokes are straight. A search found three
+  stars that way on every level, but seldom on Switchback, whose hint relies on bends.
 
 ## How to play
 
@@ -30,6 +44,9 @@ stroke.
 Some things that you might not expect:
 
 - A click, or a drag of less than about an ant's length, costs no drop.
+- A stroke over a root or a puddle costs a drop, but its scent there is gone at once.
+- A stroke waits at the field's edge, and goes straight from there to where the pointer comes back.
+- Each ant keeps a little to one side of a trail, by an amount that the level's seed decides.
 - The nest gives off ordinary scent a little way out. That's all that an ant knows of it.
 - A mill that nobody has touched for 45 seconds is set up again, since it would slowly drift.
 - A replay earns no stars.
@@ -54,13 +71,14 @@ these rules at the right times, and draws what they say, is only tested.
 - **They prefer strong trails and gentle turns.** Of the five ways that an ant feels, it never picks
   one over an open way that's stronger and no sharper, or gentler and no weaker, and never picks a
   blocked way while one is open. It turns by that way's amount, give or take a wobble of at most two
-  degrees, and takes a stride. It pivots on the spot only if that stride is blocked. That its
-  feelers and its stride point the right way, and that the wobble is even, is only tested.
+  degrees, and takes a stride. It pivots on the spot, by 30 degrees, only if that stride is blocked.
+  That its feelers and its stride point the right way, and that the wobble varies and is even, is
+  only tested.
 - **They strengthen what they follow.** After each tick, the spot under a marching ant smells
   stronger than it did, or as strong as scent gets.
 - **Scent fades, and comes from nowhere else.** A round starts with none but on its mills' rings.
-  Each tick takes a 240th of it, rounded up, or a 70th on damp ground. Beyond 36 units from the
-  nest's rim, only a footprint or a dab adds any.
+  Each tick takes a 240th of it, rounded up, or a 70th on damp ground, or all of it on blocked
+  ground. Beyond 36 units from the nest's rim, only a footprint or a dab adds any.
 - **A dab lays a strong spot where it's drawn, and nothing more than 12 units away.** That's
   measured to the middles of the ground's cells, which are 4 units across.
 - **Drawing moves no ant, and changes nothing in the world but the scent.** The ground keeps one
@@ -70,12 +88,16 @@ these rules at the right times, and draws what they say, is only tested.
   mill starts on blocked ground is checked each time a level is set up.
 - **Nobody draws more strokes than they have drops,** even by a forged link, and a stroke is at most
   26 dabs, each close to the one before. Any other dab on the field is accepted while the round
-  lasts. That a stroke's dabs follow the pointer is only tested.
+  lasts.
+- **A stroke heads for the place that it's given.** Each dab is nearer to it than the last, and the
+  stroke stops only within 8 units of it, at its 26th dab, at the field's edge or when the round
+  ends. That this place is the one under the pointer is only tested.
 - **A round ends just when every ant is home or its time is up,** or after 45 seconds with no
   stroke. Nothing in it changes after that.
 - **Every ant is tracked.** Each call that records a fourth tick, from the first stroke on, adds
   every marching ant's place to its own path, and nothing else. Painting the paths is only tested.
-- **The stars are as "How to play" says,** and recording a round never lowers a best result.
+- **The stars are as "How to play" says,** each for its own goal, and recording a round never lowers
+  a best result.
 
 These are only tested:
 
@@ -89,9 +111,10 @@ These are only tested:
 - On the page, a replay or a link ends as its round did, at another frame rate too, and earns no
   stars.
 - Spotting a new mill, and all that the page shows, saves and does with a pointer, a finger or the
-  keys.
-
-Nothing checks how the chimes sound.
+  keys. A mouse draws only while its left button is down, and only the tool that began a stroke can
+  carry it on.
+- The field has room in windows from 320 by 200 pixels up.
+- The chimes play after any click, unless the sound is off. Nothing checks how they sound.
 
 ## The code
 
@@ -100,6 +123,7 @@ Nothing checks how the chimes sound.
 - site/src/draw paints the canvases.
 - site/src/game.stet has the page's state and its clock. hand.stet and cursor.stet turn input into
   strokes, and most of the files beside them are views.
+- test has scripts that play the built site in Chromium, for what a page test can't hear or do.
 
 If you change how ants behave, or change a level, raise `version` in rules/recording.stet, so that
 older links are refused. The sample links in rules/old_links.txt fail their test until you do, and
