@@ -12,20 +12,6 @@ Chromium.
     stet prove
     stet release        # writes the site to site/dist
 
-## Questions for the owner
-
-- **Should starting another mill cost a star?** The spec says to lead the ants home "without
-  starting another". Today it brings a warning and a line in the results, and only the ants home and
-  the drops left count toward stars. So a round can end in a new mill and still earn one.
-- **Should a link have a checksum?** One that's cut short is refused, but about one wrong letter in
-  three makes it replay a different round, with no warning. A checksum would need a new kind of
-  link.
-- **Should the browser keep a player's last or best round?** It keeps only their stars and their
-  count, so a reload, a restart or another level loses the picture and the replay, unless they've
-  saved the one or copied a link to the other.
-- **Should the keyboard be able to bend a stroke?** Its strokes are straight. A search found three
-  stars that way on every level, but seldom on Switchback, whose hint relies on bends.
-
 ## How to play
 
 Drag from the ring, the way the ants are already going. Each drop makes one short stroke, which soon
@@ -50,6 +36,30 @@ Some things that you might not expect:
 - The nest gives off ordinary scent a little way out. That's all that an ant knows of it.
 - A mill that nobody has touched for 45 seconds is set up again, since it would slowly drift.
 - A replay earns no stars.
+
+## Making a level
+
+"My levels" starts a level from a plain field, or from a copy of the one on screen. Choose a tool,
+and drag on the field to move a piece, place a mill, or draw a root or a puddle. By keyboard, tab to
+the field, move with the arrows, and press Enter where the drag would begin and end. Every edit is
+kept at once, and Undo takes them back, a whole drag at a time, until the page is reloaded.
+
+- A level has a nest, one to three mills, up to six roots and six puddles, 1 to 6 drops, 20 to 90
+  seconds, and a name of 1 to 30 characters, which are counted as Unicode code points.
+- **A root or a puddle is at most 1,200 units long,** which is from one corner of the field to the
+  other. It's 16 to 168 units thick at its thickest, since a root tapers to its tip and a puddle
+  narrows toward its ends.
+- A mill's band is the ground within 16 units of its ring. A level can't be played while the nest or
+  a band touches a root, a puddle or the edge, or a band touches the nest or another band.
+- A level is won once a round on it gets nine in ten home. The maker's first round with the most
+  stars is its solution, and only then does it have a hint and links. Any edit but the name takes
+  away its solution and its best result. A copy starts with neither, even of a level that was won.
+- A link to a made level, or to a round on one, is at most 8,000 characters. It's refused if it's
+  damaged, if its level couldn't be played, or if its solution doesn't win. Otherwise its level goes
+  in "My levels", which holds 20. When that's full, the level plays without being kept.
+- A link's level is already there if a won level has the same name, pieces, drops and time. That one
+  is opened, and keeps its own solution and best result. A level that's been renamed is another one.
+- A received level always keeps its maker's solution, and editing it makes a copy.
 
 ## Its rules
 
