@@ -14,6 +14,7 @@ dt {
   font-size: 0.72rem;
   letter-spacing: 0.08em;
   text-transform: uppercase;
+  white-space: nowrap;
 }
 
 dd {
@@ -43,7 +44,7 @@ dd {
 .drops :global(.spent) { color: #5b524a; fill: transparent }
 
 @media (orientation: portrait), (max-width: 600px), (max-height: 560px) {
-  .scoreboard { grid-template-columns: 1fr 1.3fr 1.5fr 1fr; gap: 0.5rem; padding: 0.35rem 0.7rem }
+  .scoreboard { grid-template-columns: 1fr 1.3fr minmax(0, 1.5fr) 1fr; gap: 0.5rem; padding: 0.35rem 0.7rem }
   dt { font-size: 0.62rem }
   dd { font-size: 1.2rem }
 }
