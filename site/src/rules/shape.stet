@@ -9,7 +9,7 @@ pub fn shape(knots: [(Int, Int, Int)]) -> Shape {
   Shape { knots: knots.map(((x, y, radius)) => geometry.circle(x, y, radius)) }
 }
 
-const slices_per_knot = 24
+pub const slices_per_knot = 24
 
 // The shape as a row of overlapping discs along a smooth curve. They're both what stops the ants
 // and what's drawn, so the two can't disagree.
