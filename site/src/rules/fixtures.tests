@@ -1,5 +1,7 @@
 import ./geometry { Point, circle, point }
+import ./layout { Layout, layout_of }
 import ./level { Level }
+import ./levels { levels }
 import ./mill { Mill }
 import ./round { Round }
 
@@ -39,3 +41,5 @@ pub fn draw_by_hand(edit round: Round, points: [Point]) {
     }
   }
 }
+
+pub fn ring_copy() -> Layout { layout_of(levels[0]) else panic("The Ring can't be copied") }

@@ -77,6 +77,18 @@ pub data Layout {
   seed: u8,
 }
 
+// One of a layout's pieces, by its place in its list.
+pub type Piece = nest | mill(Int) | root(Int) | puddle(Int)
+
+pub fn Piece.label(self) -> Text {
+  match self {
+    :nest => "The nest"
+    :mill(index) => "Mill {index + 1}"
+    :root(index) => "Root {index + 1}"
+    :puddle(index) => "Puddle {index + 1}"
+  }
+}
+
 pub const plain_field = Layout {
   nest: point(720, 260),
   mills: [PlacedMill { center: point(280, 400), size: :medium, spin: :clockwise }],

@@ -8,7 +8,7 @@ pub type Ground = dry | damp | blocked
 pub const damp_width = 26
 
 // The ants keep this far inside the field, so that none walks out of sight.
-const verge = 10
+pub const verge = 10
 
 pub type Terrain { cells: List<Ground> }
   claim @cells.size == cell_count
