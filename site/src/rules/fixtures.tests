@@ -2,6 +2,7 @@ import ./geometry { Point, circle, point }
 import ./layout { Layout, layout_of }
 import ./level { Level }
 import ./levels { levels }
+import ./made { Made }
 import ./mill { Mill }
 import ./round { Round }
 
@@ -43,3 +44,22 @@ pub fn draw_by_hand(edit round: Round, points: [Point]) {
 }
 
 pub fn ring_copy() -> Layout { layout_of(levels[0]) else panic("The Ring can't be copied") }
+
+// This stroke leaves The Ring's mill for its nest, and this one is far from any ant.
+pub const exit: List<Point> = [point(318, 301), point(520, 274)]
+pub const stray: List<Point> = [point(15, 15), point(35, 15)]
+
+// A whole round, with all of its strokes drawn at one tick.
+pub fn played(level: Level, strokes: [List<Point>], tick: Int = 0) -> Round {
+  var round = Round(level)
+  wait_ticks(edit round, tick)
+  for points in strokes { round.draw_stroke(points) }
+  play_out(edit round)
+  round
+}
+
+pub fn won_ring() -> Made {
+  var made = Made { name: "The Ring", layout: ring_copy() }
+  made.record(played(made.level(), [exit]))
+  made
+}
