@@ -2,7 +2,8 @@
 import ./rules/geometry { Circle, Point }
 import ./rules/levels { LevelIndex, levels }
 import ./rules/outcome { outcome_of }
-import ./rules/recording { Recording }
+import ./rules/recording { Recording, is_early, lay_due }
+import ./rules/stroke { Dab }
 import ./rules/round { Round, ticks_per_second }
 import ./rules/tracks { Tracks }
 import ./saved
@@ -13,7 +14,7 @@ pub var tracks = Tracks(@round)
 pub var new_mills: List<Circle> = []
 
 // In a replay, this draws the strokes in place of the player.
-var script: Recording? = none
+var script: List<Dab>? = none
 
 // The part of a tick that has gone by since the last whole one.
 pub var spare_ticks = 0.0
@@ -61,10 +62,11 @@ pub fn start_over() {
 
 pub fn recording() -> Recording { Recording { level: @level_index, dabs: @round.dabs } }
 
-pub fn watch(take script: Recording) {
-  open_level(script.level)
+// Replays some dabs on the level that's open.
+pub fn watch(take script: List<Dab>) {
+  start_over()
   @shows_hint = false
-  script.lay_due(edit @round)
+  lay_due(script, edit @round)
   @script = script
 }
 
@@ -104,14 +106,14 @@ pub fn pass_time(milliseconds: F64) {
 // A replay hurries through the wait for its first stroke, a little at each frame.
 fn skip_ahead() {
   for _ in 0..60 {
-    if @script is some(script) and script.is_early(@round) { tick() } else { return }
+    if @script is some(script) and is_early(script, @round) { tick() } else { return }
   }
 }
 
 fn tick() {
   @round.advance()
   @tracks.record(@round)
-  if @script is some(script) { script.lay_due(edit @round) }
+  if @script is some(script) { lay_due(script, edit @round) }
   if @round.tick % ticks_per_second == 0 { @new_mills = @tracks.new_mills(@round) }
   if @round.is_over() { finish() }
 }

@@ -61,7 +61,7 @@ pub view Results() {
       <button class.primary={@outcome.stars() == 0} on.click={game.start_over()}>
         <Icon name={icons.rotate_ccw}/>if game.is_replay { "Try it yourself" } else { "Try again" }
       </button>
-      <button on.click={game.watch(game.recording())}>
+      <button on.click={game.watch(game.round.dabs)}>
         <Icon name={icons.play}/>"Watch replay"
       </button>
       <button on.click={await sharing.copy_link()}><Icon name={icons.link}/>"Copy link"</button>

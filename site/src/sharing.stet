@@ -18,7 +18,8 @@ pub fn copy_link() {
 task open_link {
   code = router.query("replay") else return
   if recording.from_code(code) is some(shared) {
-    game.watch(shared)
+    game.open_level(shared.level)
+    game.watch(shared.dabs)
   } else {
     toasts.show("That replay link is damaged, or from another version of the game.", kind: :error)
   }

@@ -11,21 +11,21 @@ pub data Recording { level: LevelIndex, dabs: List<Dab> }
 
 // Lays the dabs that are due at the round's tick. Call it once for each tick. The round checks them
 // as it would a player's, so a forged link can't cheat.
-pub fn Recording.lay_due(self, edit round: Round) {
+pub fn lay_due(dabs: [Dab], edit round: Round) {
   claim round.tick == old round.tick
 
   // If these are some round's dabs, a replay that had caught up with the tick before now catches up
   // with this one.
   claim every original: Round {
-    if original.dabs == @dabs and has_caught_up(old round, original, round.tick - 1) {
+    if original.dabs == dabs and has_caught_up(old round, original, round.tick - 1) {
       has_caught_up(round, original, round.tick)
     }
   }
 
-  for done, dab in @dabs {
+  for done, dab in dabs {
     invariant every original: Round {
-      if original.dabs == @dabs and has_caught_up(old round, original, round.tick - 1) {
-        round.leads_to(original) and every i, it in @dabs {
+      if original.dabs == dabs and has_caught_up(old round, original, round.tick - 1) {
+        round.leads_to(original) and every i, it in dabs {
           (i < round.dabs.size) == (it.tick < round.tick or (it.tick == round.tick and i < done))
         }
       }
@@ -53,17 +53,17 @@ spec fn has_caught_up(replay: Round, original: Round, tick: Int) -> Bool {
 
 // Whatever was drawn and whenever, a replay gets to the very same round, and doesn't end sooner.
 // This is only here to be proved. The page makes the same calls, a few in each frame.
-pub fn replays_exactly(original: Round, recording: Recording) -> Bool {
-  require recording.dabs == original.dabs
+pub fn replays_exactly(original: Round, dabs: [Dab]) -> Bool {
+  require dabs == original.dabs
   claim result
 
   var replay = Round(original.level)
-  recording.lay_due(edit replay)
+  lay_due(dabs, edit replay)
   while replay.tick < original.tick and not replay.is_over() {
     invariant has_caught_up(replay, original, replay.tick)
 
     replay.advance()
-    recording.lay_due(edit replay)
+    lay_due(dabs, edit replay)
   }
 
   proof can_catch_up(replay, original)
@@ -71,8 +71,14 @@ pub fn replays_exactly(original: Round, recording: Recording) -> Bool {
 }
 
 // Whether the first stroke is still more than a moment away.
-pub fn Recording.is_early(self, round: Round) -> Bool {
-  @dabs.first() is some(first) and round.tick < first.tick - 20
+pub fn is_early(dabs: [Dab], round: Round) -> Bool {
+  dabs.first() is some(first) and round.tick < first.tick - 20
+}
+
+// Whether a round would accept the first of these dabs. A replay would otherwise wait for ever.
+pub fn would_begin(dabs: [Dab]) -> Bool {
+  first = dabs.first() else return false
+  first.begins_stroke() and first.place.is_on_field() and 0 <= first.tick < longest_wait
 }
 
 // Raise this when the ants or the levels change, since older links would then play out differently.
@@ -103,9 +109,7 @@ fn Link.recording(self) -> Recording? {
   claim @version == version or result is none
 
   dabs = @dabs.map(dab_of)
-  first = try dabs.first()
-  begins = first.begins_stroke() and first.place.is_on_field() and first.tick < longest_wait
-  if @version == version and begins { Recording { level: @level, dabs } } else { none }
+  if @version == version and would_begin(dabs) { Recording { level: @level, dabs } } else { none }
 }
 
 fn dab_of(packed: (u16, u16, u16, stroke.Step)) -> Dab {

@@ -10,10 +10,10 @@ type Move = wait(ticks: u8) | begin(x: u8, y: u8) | extend(x: u8, y: u8)
 
 fn replayed(recording: Recording, until: Int) -> Round {
   var round = Round(levels[recording.level])
-  recording.lay_due(edit round)
+  lay_due(recording.dabs, edit round)
   while round.tick < until and not round.is_over() {
     round.advance()
-    recording.lay_due(edit round)
+    lay_due(recording.dabs, edit round)
   }
 
   round
@@ -46,7 +46,7 @@ test "a replay has a stroke from the last tick of the wait, and one from the las
   expect round.is_over() and round.drops_left() == 1 and round.dabs.last()?.tick == 2698
 
   recording = from_code(Recording { level: 0, dabs: round.dabs }.code()) else panic("a bad code")
-  expect replays_exactly(round, recording)
+  expect replays_exactly(round, recording.dabs)
 }
 
 fn dab(tick: Int, x: Int, step: stroke.Step) -> Dab { Dab { tick, place: point(x, 100), step } }
