@@ -83,7 +83,7 @@ pub fn would_begin(dabs: [Dab]) -> Bool {
 
 // Raise this when the ants or the levels change, since older links would then play out differently.
 // The links in old_links.txt fail their test until you do.
-const version = 1
+pub const version = 1
 
 data Link { version: Int, level: LevelIndex, dabs: List<(u16, u16, u16, stroke.Step)> }
 Link is Bytes
