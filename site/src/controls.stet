@@ -3,6 +3,7 @@ import icons { Icon }
 import widgets/shortcuts { Command }
 
 import ./game
+import ./made_bar { MadeBar }
 
 type Control = pause | fast | restart | hint
 
@@ -34,6 +35,7 @@ pub view Controls() {
     <Button control={:fast} icon={icons.fast_forward} is_on={game.is_fast}/>
     <Button control={:restart} icon={icons.rotate_ccw}/>
     <Button control={:hint} icon={icons.lightbulb} is_on={game.shows_hint}/>
+    <MadeBar/>
   </div>
 }
 
@@ -44,6 +46,7 @@ view Button(control: Control, icon: icons.Drawing, is_on: Bool? = none) {
     aria-label={command.label}
     aria-pressed={is_on}
     aria-keyshortcuts={command.keys}
+    disabled={control == :hint and game.hint.is_empty()}
     on.click={run(control)}
   >
     <Icon name={icon}/>{command.label}<kbd>{command.keys.upper_ascii()}</kbd>

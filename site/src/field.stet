@@ -19,7 +19,7 @@ pub view Field() {
     <canvas
       id="scenery"
       aria-hidden="true"
-      key={game.round.level.name}
+      key={game.openings}
       on.mount={keep_painted(element, :scenery)}
     ></canvas>
     <canvas
@@ -64,7 +64,10 @@ fn draw_frame(pen: Pen, haze: Haze, sheet: AntSheet) {
   marks.draw_strokes(pen, game.round.dabs, game.round.tick)
   sheet.draw_arrivals(pen, game.round, game.tracks.arrivals, game.spare_ticks)
   sheet.draw_marching(pen, game.round, game.spare_ticks)
-  if game.shows_hint { guides.draw_hint(pen, game.round, hand.is_drawing) }
+  if game.shows_hint {
+    guides.draw_hint(pen, game.hint, game.round, hand.is_drawing)
+  }
+
   for mill in game.new_mills { marks.draw_warning(pen, mill, game.round.tick) }
   if cursor.place is some(place) { marks.draw_cursor(pen, place, cursor.start) }
   if hand.is_drawing { marks.draw_gauge(pen, game.round) }

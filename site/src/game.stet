@@ -1,15 +1,39 @@
 // The round that's on the screen, and the clock that drives it.
 import ./rules/geometry { Circle, Point }
+import ./rules/level { Level }
 import ./rules/levels { LevelIndex, levels }
+import ./rules/made { Made }
 import ./rules/outcome { outcome_of }
-import ./rules/recording { Recording, is_early, lay_due }
+import ./rules/recording { is_early, lay_due }
+import ./rules/shelf { LevelId }
 import ./rules/stroke { Dab }
 import ./rules/round { Round, ticks_per_second }
 import ./rules/tracks { Tracks }
 import ./saved
 
-pub var level_index = first_unwon_level()
-pub var round = Round(levels[@level_index])
+// A made level is held whole, since it may not be kept, or another tab may change it.
+type Choice = built_in(LevelIndex) | custom(Made, kept_as: LevelId?)
+
+var choice = Choice.built_in(first_unwon_level())
+
+pub live level_index: LevelIndex? = if @choice is :built_in(index) { index } else { none }
+
+pub live kept_id: LevelId? = match @choice {
+  :custom(_, some(id)) if saved.my_levels.levels.has(id) => id
+  else => none
+}
+
+pub live made: Made? = match @choice {
+  :built_in(_) => none
+  :custom(held, some(id))
+    if saved.my_levels.levels.get(id) is some(kept) and kept.layout == held.layout => kept
+  :custom(held, _) => held
+}
+
+// This goes up each time that a level is opened.
+pub var openings = 0
+
+pub var round = Round(chosen_level())
 pub var tracks = Tracks(@round)
 pub var new_mills: List<Circle> = []
 
@@ -32,9 +56,21 @@ pub var shows_hint = @level_index == 0
 pub live is_finished = @round.is_over()
 pub live is_replay = @script is not none
 pub live can_draw = not @is_replay and @round.drops_left() > 0
-pub live next_level = LevelIndex.of(@level_index + 1)
+pub live next_level = if @level_index is some(index) { LevelIndex.of(index + 1) } else { none }
 
-fn first_unwon_level() -> LevelIndex {
+pub live hint: List<List<Point>> = match @choice {
+  :built_in(index) => levels[index].hint
+  :custom(held, _) => (@made else held).hint()
+}
+
+fn chosen_level() -> Level {
+  match @choice {
+    :built_in(index) => levels[index]
+    :custom(held, _) => held.level()
+  }
+}
+
+pub fn first_unwon_level() -> LevelIndex {
   levels.find_where(level => saved.best(level).stars == 0) else 0
 }
 
@@ -42,16 +78,21 @@ pub fn toggle_pause() { @is_paused = not @is_paused }
 
 pub fn toggle_fast() { @is_fast = not @is_fast }
 
-pub fn toggle_hint() { @shows_hint = not @shows_hint }
+pub fn toggle_hint() { @shows_hint = not @shows_hint and not @hint.is_empty() }
 
-pub fn open_level(index: LevelIndex) {
-  @level_index = index
-  @shows_hint = index == 0
+pub fn open_level(index: LevelIndex) { open(:built_in(index)) }
+
+pub fn open_made(level: Made, kept_as: LevelId?) { open(:custom(level, kept_as)) }
+
+fn open(chosen: Choice) {
+  @choice = chosen
+  @openings += 1
+  @shows_hint = chosen is :built_in(0)
   start_over()
 }
 
 pub fn start_over() {
-  @round = Round(levels[@level_index])
+  @round = Round(chosen_level())
   @tracks = Tracks(@round)
   @new_mills = []
   @script = none
@@ -59,8 +100,6 @@ pub fn start_over() {
   @is_fast = false
   @attempt += 1
 }
-
-pub fn recording() -> Recording { Recording { level: @level_index, dabs: @round.dabs } }
 
 // Replays some dabs on the level that's open.
 pub fn watch(take script: List<Dab>) {
@@ -121,8 +160,17 @@ fn tick() {
 fn finish() {
   if not @round.has_begun() {
     // A mill drifts if it's left for long enough, so one that nobody has touched is set up again.
-    @round = Round(levels[@level_index])
+    @round = Round(chosen_level())
   } else if not @is_replay {
-    saved.record(@round.level, outcome_of(@round))
+    record()
   }
+}
+
+fn record() {
+  match edit @choice {
+    :built_in(_) => saved.record(@round.level, outcome_of(@round))
+    :custom(held, _) => held.record(@round)
+  }
+
+  if @kept_id is some(id) { saved.record_made(id, @round) }
 }

@@ -5,7 +5,10 @@ import ./saved
 
 pub view LevelPicker() {
   <nav aria-label="Levels">
-    <p id="level"><span>"Level {game.level_index + 1}"</span>" "{game.round.level.name}</p>
+    <p id="level">
+      if game.level_index is some(index) { <span>"Level {index + 1}"</span>" " }
+      {game.round.level.name}
+    </p>
     <div class="levels">
       for index, level in levels key index {
         stars = saved.best(level).stars

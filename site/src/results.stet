@@ -5,6 +5,7 @@ import widgets/toasts
 
 import ./draw/trails
 import ./game
+import ./made_bar { MadeBar }
 import ./rules/outcome { Goal, outcome_of }
 import ./saved
 import ./sharing
@@ -23,7 +24,7 @@ pub view TrailPicture() {
 
 pub view Results() {
   live outcome = outcome_of(game.round)
-  live best = saved.best(game.round.level).home
+  live best = (game.made?.best else saved.best(game.round.level)).home
 
   <section class="results" aria-label="Results">
     <h2 tabindex="-1" autofocus>{@outcome.headline()}</h2>
@@ -64,8 +65,11 @@ pub view Results() {
       <button on.click={game.watch(game.round.dabs)}>
         <Icon name={icons.play}/>"Watch replay"
       </button>
-      <button on.click={await sharing.copy_link()}><Icon name={icons.link}/>"Copy link"</button>
+      if sharing.has_links {
+        <button on.click={await sharing.copy_link()}><Icon name={icons.link}/>"Copy link"</button>
+      }
       <button on.click={await save_picture()}><Icon name={icons.download}/>"Save picture"</button>
+      <MadeBar/>
     </div>
     <p class="legend">
       <span class="home">"Got home"</span>

@@ -2,8 +2,11 @@
 import storage
 
 import ./rules/level { Level }
+import ./rules/made { Made }
 import ./rules/outcome { Outcome }
 import ./rules/progress { Best, Progress }
+import ./rules/round { Round }
+import ./rules/shelf { LevelId, Shelf }
 
 live progress = storage.slot("ant-mill.progress", Progress {})
 
@@ -13,3 +16,11 @@ pub fn record(level: Level, outcome: Outcome) {
   latest = Best { stars: outcome.stars(), home: outcome.home }
   @progress.change(it => it.record(level.name, latest))
 }
+
+live kept = storage.slot("ant-mill.levels", Shelf())
+
+pub live my_levels: Shelf = @kept.value
+
+pub fn receive(level: Made) -> LevelId? { @kept.change(it => it.receive(level)) }
+
+pub fn record_made(id: LevelId, round: Round) { @kept.change(it => it.record(id, round)) }

@@ -1,15 +1,38 @@
-// Links that replay a round.
+// Links that replay a round, or open a made level.
 import browser
 import router
 import widgets/toasts
 
 import ./game
-import ./rules/recording
+import ./rules/parcel { Parcel, parcel_of }
+import ./rules/recording { Recording }
+import ./rules/stroke { Dab }
+import ./saved
+
+pub live has_links = game.made?.is_won() else true
 
 pub fn copy_link() {
-  link = "{window.location.origin}{window.location.pathname}?replay={game.recording().code()}"
-  if await Clipboard.write(link) {
-    toasts.show("Copied a link that replays this round.", kind: :success)
+  query = if game.level_index is some(level) {
+    "replay={Recording { level, dabs: game.round.dabs }.code()}"
+  } else {
+    made_query(game.round.dabs) else return
+  }
+
+  await copy_address(query, "Copied a link that replays this round.")
+}
+
+pub fn copy_level_link() {
+  await copy_address(made_query(none) else return, "Copied a link that opens this level.")
+}
+
+fn made_query(replay: List<Dab>?) -> Text? {
+  sent = try parcel_of(try game.made, replay)
+  "level={sent.code()}"
+}
+
+fn copy_address(query: Text, message: Text) {
+  if await Clipboard.write("{window.location.origin}{window.location.pathname}?{query}") {
+    toasts.show(message, kind: :success)
   } else {
     toasts.show("This browser wouldn't copy the link.", kind: :error)
   }
@@ -27,4 +50,34 @@ task open_link {
   // Once the player has moved on, a reload shouldn't bring the replay back.
   await until not game.is_replay
   router.replace("?")
+}
+
+task open_level_link {
+  code = level_code() else return
+  if parcel.from_code(code) is some(sent) {
+    game.open_made(sent.received(), saved.receive(sent.received()))
+    opening = game.openings
+    if sent.replay is some(dabs) {
+      game.watch(dabs)
+      await until not game.is_replay
+    } else {
+      await until game.openings != opening
+    }
+  } else {
+    toasts.show(
+      "That level link is damaged, can't be won, or is from another version of the game.",
+      kind: :error,
+    )
+  }
+
+  router.replace("?")
+}
+
+// A link can be cut short even before its code begins.
+fn level_code() -> Text? {
+  if router.url.cut('?').1 is some("l" | "le" | "lev" | "leve") {
+    ""
+  } else {
+    router.query("level")
+  }
 }

@@ -44,11 +44,11 @@ fn draw_spin(pen: Pen, mill: Mill, tick: Int) {
 
 // A stroke of the hint is left out once the player has finished one from near its start, or has
 // finished with every drop. It stays while they're drawing, so that they can trace it.
-pub fn draw_hint(pen: Pen, round: Round, is_drawing: Bool) {
+pub fn draw_hint(pen: Pen, hint: [List<Point>], round: Round, is_drawing: Bool) {
   starts = round.dabs.filter(dab => dab.begins_stroke())
   finished = starts[..starts.size - Int(is_drawing)]
   if finished.size == round.level.drops { return }
-  for points in round.level.hint {
+  for points in hint {
     is_drawn = finished.any(dab => dab.place.is_within(35, points[0]))
     if not is_drawn { draw_arrow(pen, points, round.tick) }
   }
@@ -58,6 +58,9 @@ fn draw_arrow(pen: Pen, points: [Point], tick: Int) {
   color = "rgb(255 255 255 / 0.9)"
   ring(pen, points[0], 13.0, "rgb(0 0 0 / 0.5)", 6.0)
   ring(pen, points[0], 13.0, color, 3.0)
+
+  // A stroke that ran straight off the field has just one dab.
+  if points.size == 1 { return }
   pen.save()
   pen.set_line_dash([9.0, 11.0])
   pen.line_dash_offset = -tick

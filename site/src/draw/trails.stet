@@ -74,6 +74,9 @@ const golden_angle = 2.39996
 const poster_scale = 2
 const caption_height = 64
 
+// A long name is squeezed into this, to keep it clear of the count.
+const title_width = 560
+
 // The picture at a fixed size, with a caption, for saving.
 pub fn poster(round: Round, tracks: Tracks) -> HTMLCanvasElement? {
   canvas = document.create_element("canvas")
@@ -87,7 +90,7 @@ pub fn poster(round: Round, tracks: Tracks) -> HTMLCanvasElement? {
   pen.fill_rect(0, field_height, field_width, caption_height)
   pen.font = "22px Georgia, serif"
   pen.fill_style = "#f3e9dc"
-  pen.fill_text("Break the Ant Mill · {round.level.name}", 24, field_height + 40)
+  pen.fill_text("Break the Ant Mill · {round.level.name}", 24, field_height + 40, title_width)
   pen.text_align = :right
   pen.fill_style = "#ffb454"
   pen.fill_text(outcome_of(round).headline(), field_width - 24, field_height + 40)

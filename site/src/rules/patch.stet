@@ -5,7 +5,9 @@ import ./terrain { verge }
 // The ground that's from `inner` to `outer` units from its center.
 pub data Patch { center: Point, inner: Int, outer: Int }
 
-pub fn disc(circle: Circle) -> Patch { Patch { center: circle.center, inner: 0, outer: circle.radius } }
+pub fn disc(circle: Circle) -> Patch {
+  Patch { center: circle.center, inner: 0, outer: circle.radius }
+}
 
 pub const band_reach = 16
 
