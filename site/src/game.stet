@@ -120,7 +120,11 @@ fn latest_stroke() -> Stroke {
 pub fn is_latest(stroke: Stroke) -> Bool { stroke == latest_stroke() }
 
 pub fn begin_stroke(place: Point) -> Stroke? {
-  if @can_draw and @round.begin_stroke(place) { latest_stroke() } else { none }
+  if not @can_draw or not @round.begin_stroke(place) { return none }
+
+  // On a made level, the ants may all be home before the first stroke.
+  if @round.is_over() { finish() }
+  latest_stroke()
 }
 
 pub fn extend_stroke(stroke: Stroke, target: Point) {
@@ -161,6 +165,7 @@ fn finish() {
   if not @round.has_begun() {
     // A mill drifts if it's left for long enough, so one that nobody has touched is set up again.
     @round = Round(chosen_level())
+    @tracks = Tracks(@round)
   } else if not @is_replay {
     record()
   }

@@ -28,7 +28,10 @@ task chime_for_arrivals {
 
   loop {
     heard = game.round.world.home
-    await until game.round.world.home > heard
+    await until game.round.world.home != heard
+
+    // The count goes back to nothing when a mill is set up again.
+    if game.round.world.home < heard { continue }
     chime(pitch(game.round.world.home, game.round.world.starting))
     await sleep(130ms)
   }
