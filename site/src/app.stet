@@ -1,3 +1,4 @@
+import widgets/dialog
 import widgets/toasts
 
 import ./advice { Advice }
@@ -5,6 +6,7 @@ import ./controls { Controls }
 import ./field { Field }
 import ./game
 import ./level_picker { LevelPicker }
+import ./my_levels { MyLevels }
 import ./notes { Notes }
 import ./results { Results, TrailPicture }
 import ./scoreboard { Scoreboard }
@@ -36,6 +38,8 @@ view Page() {
       <Controls/>
       <Notes/>
     }
+    if my_levels.is_open { <MyLevels/> }
+    <dialog.ConfirmDialog/>
     <toasts.ToastList/>
   </main>
 }

@@ -1,11 +1,11 @@
-nav { grid-area: levels; display: grid; gap: 0.4rem }
+nav { grid-area: levels; display: grid; grid-template-columns: 1fr auto; align-items: center; gap: 0.4rem }
 
-p { margin: 0; font-family: var(--font-heading); font-size: 1.25rem }
+p { margin: 0; font-family: var(--font-heading); font-size: 1.2rem; overflow-wrap: anywhere }
 p span { margin-right: 0.2em; color: var(--muted-foreground) }
 
-.levels { display: grid; grid-auto-flow: column; grid-auto-columns: 1fr; gap: 0.25rem }
+.levels { grid-column: 1 / -1; display: grid; grid-auto-flow: column; grid-auto-columns: 1fr; gap: 0.25rem }
 
-button {
+.levels button {
   flex-direction: column;
   gap: 0;
   min-width: 0;
@@ -15,8 +15,8 @@ button {
   line-height: 1.2;
 }
 
-button:hover { background: #332a21 }
-button[aria-current=true] { background: #3d2c17; box-shadow: inset 0 0 0 1.5px var(--amber) }
+.levels button:hover { background: #332a21 }
+.levels button[aria-current=true] { background: #3d2c17; box-shadow: inset 0 0 0 1.5px var(--amber) }
 
 small { color: #54493f; font-size: 0.55rem }
 small b { color: var(--amber); font-weight: inherit }
@@ -24,5 +24,5 @@ small b { color: var(--amber); font-weight: inherit }
 @media (orientation: portrait), (max-width: 600px), (max-height: 560px) {
   nav { gap: 0.2rem }
   p { font-size: 1rem }
-  button { height: 2.3rem }
+  .levels button { height: 2.3rem }
 }

@@ -1,5 +1,6 @@
 // A button for each level, under the name of the one that's open.
 import ./game
+import ./my_levels
 import ./rules/levels { levels }
 import ./saved
 
@@ -9,6 +10,7 @@ pub view LevelPicker() {
       if game.level_index is some(index) { <span>"Level {index + 1}"</span>" " }
       {game.round.level.name}
     </p>
+    <button class="small" on.click={my_levels.open()}>"My levels"</button>
     <div class="levels">
       for index, level in levels key index {
         stars = saved.best(level).stars

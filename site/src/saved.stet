@@ -24,3 +24,5 @@ pub live my_levels: Shelf = @kept.value
 pub fn receive(level: Made) -> LevelId? { @kept.change(it => it.receive(level)) }
 
 pub fn record_made(id: LevelId, round: Round) { @kept.change(it => it.record(id, round)) }
+
+pub fn remove(id: LevelId) { @kept.change(it => it.remove(id)) }
