@@ -49,6 +49,11 @@ h1 { margin: 0; font-size: 2.1rem }
 
 .advice.alarm { border-color: var(--alarm); color: var(--alarm); font-weight: 600 }
 
+.made-bar { grid-column: 1 / -1; display: grid; grid-template-columns: 1fr 1fr; gap: inherit }
+.made-bar button { min-width: 0; min-height: 2.4rem; padding: 0 }
+.made-bar p, .made-bar .whole-row { grid-column: 1 / -1 }
+.made-bar p { margin: 0; color: var(--muted-foreground) }
+
 .stage { grid-area: stage; position: sticky; top: 1.25rem }
 
 .field {

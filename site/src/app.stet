@@ -3,6 +3,8 @@ import widgets/toasts
 
 import ./advice { Advice }
 import ./controls { Controls }
+import ./editor/draft
+import ./editor/editor { Editor }
 import ./field { Field }
 import ./game
 import ./level_picker { LevelPicker }
@@ -18,7 +20,7 @@ view Page() {
     on.pointerup={sound.wake()}
     on.keydown={
       sound.wake()
-      controls.press_key(event)
+      if not draft.is_open { controls.press_key(event) }
     }
   >
     <header>
@@ -27,19 +29,23 @@ view Page() {
       <p>"Each ant is following the one in front, and none of them is going home."</p>
     </header>
     <LevelPicker/>
-    <Scoreboard/>
-    <div class="stage">
-      if game.is_finished { <TrailPicture/> } else { <Field/> }
-    </div>
-    if game.is_finished {
-      <Results/>
-    } else {
-      <Advice/>
-      <Controls/>
-      <Notes/>
-    }
+    if draft.made is some(level) { <Editor level={level}/> } else { <Playing/> }
     if my_levels.is_open { <MyLevels/> }
     <dialog.ConfirmDialog/>
     <toasts.ToastList/>
   </main>
+}
+
+view Playing() {
+  <Scoreboard/>
+  <div class="stage">
+    if game.is_finished { <TrailPicture/> } else { <Field/> }
+  </div>
+  if game.is_finished {
+    <Results/>
+  } else {
+    <Advice/>
+    <Controls/>
+    <Notes/>
+  }
 }

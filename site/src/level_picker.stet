@@ -1,14 +1,19 @@
 // A button for each level, under the name of the one that's open.
+import ./editor/draft
 import ./game
 import ./my_levels
-import ./rules/levels { levels }
+import ./rules/levels { LevelIndex, levels }
 import ./saved
 
 pub view LevelPicker() {
   <nav aria-label="Levels">
     <p id="level">
-      if game.level_index is some(index) { <span>"Level {index + 1}"</span>" " }
-      {game.round.level.name}
+      if draft.is_open {
+        <span>"Editing"</span>" "
+      } else if game.level_index is some(index) {
+        <span>"Level {index + 1}"</span>" "
+      }
+      {draft.made?.name else game.round.level.name}
     </p>
     <button class="small" on.click={my_levels.open()}>"My levels"</button>
     <div class="levels">
@@ -17,8 +22,8 @@ pub view LevelPicker() {
         <button
           title="{level.name}: {stars} of 3 stars"
           aria-label="Level {index + 1}, {level.name}"
-          aria-current={index == game.level_index}
-          on.click={game.open_level(index)}
+          aria-current={index == game.level_index and not draft.is_open}
+          on.click={open_level(index)}
         >
           "{index + 1}"
           <small><b>{"★".repeat(stars)}</b>{"★".repeat(3 - stars)}</small>
@@ -26,4 +31,9 @@ pub view LevelPicker() {
       }
     </div>
   </nav>
+}
+
+fn open_level(index: LevelIndex) {
+  draft.close()
+  game.open_level(index)
 }

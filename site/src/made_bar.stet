@@ -1,25 +1,22 @@
 // What a made level offers beside a round's own buttons.
 import icons { Icon }
 
+import ./editor/draft
 import ./game
+import ./rules/made { Made }
+import ./rules/stroke { Dab }
 import ./rules/shelf { capacity }
 import ./saved
 import ./sharing
-
-pub const how_to_win = "To get a hint and a link, play this level and get nine in ten home."
 
 pub view MadeBar() {
   made = game.made else return
 
   <div class="made-bar">
-    if made.solution is some(dabs) {
-      <button on.click={game.watch(dabs)}><Icon name={icons.eye}/>"Watch solution"</button>
-      <button on.click={await sharing.copy_level_link()}>
-        <Icon name={icons.send}/>"Copy level link"
-      </button>
-    } else {
-      <p>{how_to_win}</p>
-    }
+    <button class="whole-row" on.click={_ = draft.open(made, game.kept_id)}>
+      <Icon name={icons.pencil}/>if made.is_received { "Edit a copy" } else { "Edit" }
+    </button>
+    <Rewards level={made}/>
     if game.kept_id is none and saved.my_levels.is_full() {
       <p>
         "My levels is full, so this level isn't kept. Delete one of the {capacity}, and open its link again."
@@ -28,4 +25,21 @@ pub view MadeBar() {
       <p>"This level isn't in My levels. Open its link to keep it."</p>
     }
   </div>
+}
+
+// What winning a level has brought, or what's needed to win it.
+pub view Rewards(level: Made) {
+  if level.solution is some(dabs) {
+    <button on.click={watch(dabs)}><Icon name={icons.eye}/>"Watch solution"</button>
+    <button on.click={await sharing.copy_level_link(level)}>
+      <Icon name={icons.send}/>"Copy level link"
+    </button>
+  } else {
+    <p>"To get a hint and a link, play this level and get nine in ten home."</p>
+  }
+}
+
+fn watch(solution: List<Dab>) {
+  if draft.is_open { draft.play() }
+  game.watch(solution)
 }

@@ -2,7 +2,7 @@
 import json
 import test_tabs { BrowserTab, css, open_blank_tab, wait }
 
-import ./player { color, drag }
+import ./player { color, drag, open_game }
 import ./rules/made { Made }
 import ./rules/parcel { parcel_of }
 import ./rules/shelf { Shelf }
@@ -20,6 +20,14 @@ pub fn open_in(browser: Str, link: Str, levels: [Made] = []) -> BrowserTab {
   if levels.size > 0 { tab.store(:local, "ant-mill.levels", json.encode(shelf)) }
   tab.visit("/?{link.cut('?').1 else ""}")
   wait(400ms)
+  tab
+}
+
+// Opens the editor on a copy of The Ring.
+pub fn edit_ring() -> BrowserTab {
+  tab = open_game()
+  tab.click("My levels")
+  tab.click("Copy this level")
   tab
 }
 

@@ -2,6 +2,7 @@
 import icons { Icon }
 import widgets/dialog
 
+import ./editor/draft
 import ./game
 import ./rules/faults { is_playable }
 import ./rules/made { Made }
@@ -22,6 +23,14 @@ pub view MyLevels() {
         <Icon name={icons.x}/>
       </button>
     </header>
+    <div class="row">
+      <button class="primary" on.click={@is_open = not draft.start_plain()}>
+        <Icon name={icons.plus}/>"New level"
+      </button>
+      <button on.click={@is_open = not draft.start_copy()}>
+        <Icon name={icons.files}/>"Copy this level"
+      </button>
+    </div>
     if saved.my_levels.is_full() {
       <p class="alert warning">"My levels is full. Delete one to make room for another."</p>
     } else if @levels.is_empty() {
@@ -68,6 +77,13 @@ view Row(id: LevelId, level: Made) {
         "Play"
       </button>
       <button
+        class="small"
+        aria-label="Edit {level.name}"
+        on.click={@is_open = not draft.open(level, id)}
+      >
+        "Edit"
+      </button>
+      <button
         class="small ghost"
         aria-label="Delete {level.name}"
         on.click={await delete(id, level.name)}
@@ -79,6 +95,7 @@ view Row(id: LevelId, level: Made) {
 }
 
 fn play(id: LevelId, level: Made) {
+  draft.close()
   game.open_made(level, id)
   @is_open = false
 }

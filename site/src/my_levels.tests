@@ -46,7 +46,11 @@ test "with 20 levels kept, a link plays but isn't kept, until one is deleted" {
   play_stroke(tab)
   expect tab.texts(css("h2")) == ["All 150 ants are home!"] and tab.is_visible("Copy link")
 
+  tab.click("Edit a copy")
+  expect tab.is_visible("There's no room for another level. Delete one from My levels first.")
   tab.click("My levels")
+  tab.click("New level")
+  tab.click("Copy this level")
   expect tab.is_visible("My levels is full. Delete one to make room for another.")
     and kept(tab) == others
   tab.click("Delete Other 0")

@@ -26,3 +26,7 @@ pub fn receive(level: Made) -> LevelId? { @kept.change(it => it.receive(level)) 
 pub fn record_made(id: LevelId, round: Round) { @kept.change(it => it.record(id, round)) }
 
 pub fn remove(id: LevelId) { @kept.change(it => it.remove(id)) }
+
+pub fn add(level: Made) -> LevelId? { @kept.change(it => it.add(level)) }
+
+pub fn revise(id: LevelId, version: Made) { @kept.change(it => it.revise(id, version)) }

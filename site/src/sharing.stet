@@ -3,7 +3,9 @@ import browser
 import router
 import widgets/toasts
 
+import ./editor/draft
 import ./game
+import ./rules/made { Made }
 import ./rules/parcel { Parcel, parcel_of }
 import ./rules/recording { Recording }
 import ./rules/stroke { Dab }
@@ -15,18 +17,18 @@ pub fn copy_link() {
   query = if game.level_index is some(level) {
     "replay={Recording { level, dabs: game.round.dabs }.code()}"
   } else {
-    made_query(game.round.dabs) else return
+    made_query(game.made else return, game.round.dabs) else return
   }
 
   await copy_address(query, "Copied a link that replays this round.")
 }
 
-pub fn copy_level_link() {
-  await copy_address(made_query(none) else return, "Copied a link that opens this level.")
+pub fn copy_level_link(level: Made) {
+  await copy_address(made_query(level, none) else return, "Copied a link that opens this level.")
 }
 
-fn made_query(replay: List<Dab>?) -> Text? {
-  sent = try parcel_of(try game.made, replay)
+fn made_query(level: Made, replay: List<Dab>?) -> Text? {
+  sent = try parcel_of(level, replay)
   "level={sent.code()}"
 }
 
@@ -48,7 +50,7 @@ task open_link {
   }
 
   // Once the player has moved on, a reload shouldn't bring the replay back.
-  await until not game.is_replay
+  await until not game.is_replay or draft.is_open
   router.replace("?")
 }
 
@@ -59,9 +61,9 @@ task open_level_link {
     opening = game.openings
     if sent.replay is some(dabs) {
       game.watch(dabs)
-      await until not game.is_replay
+      await until not game.is_replay or draft.is_open
     } else {
-      await until game.openings != opening
+      await until game.openings != opening or draft.is_open
     }
   } else {
     toasts.show(

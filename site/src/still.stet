@@ -4,9 +4,10 @@ import browser
 import ./draw/camera { camera_for, sharpen }
 import ./draw/scenery
 import ./draw/trails
+import ./editor/draft
 import ./game
 
-pub type Subject = scenery | trails
+pub type Subject = scenery | trails | draft
 
 pub fn keep_painted(canvas: HTMLCanvasElement, subject: Subject) {
   pen = canvas.get_context("2d") else return
@@ -18,6 +19,7 @@ pub fn keep_painted(canvas: HTMLCanvasElement, subject: Subject) {
     match subject {
       :scenery => scenery.draw(pen, game.round.level)
       :trails => trails.draw(pen, game.round, game.tracks)
+      :draft => if draft.made is some(made) { scenery.draw(pen, made.level()) }
     }
   }).observe(canvas)
 }

@@ -10,20 +10,23 @@ import ./camera { Camera }
 
 pub fn draw_signs(pen: Pen, camera: Camera, round: Round) {
   for mill in round.level.mills { draw_spin(pen, mill, round.tick) }
-
-  // The word stays upright when the field is on its side.
   nest = round.level.nest
+  draw_word(pen, camera, "home", nest.center, nest.radius + 34)
+}
+
+// The word stays upright when the field is on its side.
+pub fn draw_word(pen: Pen, camera: Camera, word: Str, place: Point, below: Int) {
   pen.save()
-  pen.translate(nest.center.x, nest.center.y)
+  pen.translate(place.x, place.y)
   if camera.is_turned() { pen.rotate(-pi / 2.0) }
   pen.font = "italic 24px Georgia, serif"
   pen.text_align = :center
   pen.fill_style = "#ffdcaa"
-  pen.fill_text("home", 0, nest.radius + 34)
+  pen.fill_text(word, 0, below)
   pen.restore()
 }
 
-fn draw_spin(pen: Pen, mill: Mill, tick: Int) {
+pub fn draw_spin(pen: Pen, mill: Mill, tick: Int) {
   radius = F64(mill.ring.radius) * 0.5
   pen.save()
   pen.translate(mill.ring.center.x, mill.ring.center.y)

@@ -1,0 +1,129 @@
+// The level that's in the editor. Each edit is saved at once.
+import extra/undo
+import widgets/toasts
+
+import ../game
+import ../rules/faults { is_playable }
+import ../rules/layout { Layout, Name, Piece, layout_of, plain_field }
+import ../rules/made { Made }
+import ../rules/shelf { LevelId }
+import ../saved
+
+pub var id: LevelId? = none
+
+// The editor closes if its level is deleted.
+pub live made: Made? = if @id is some(id) { saved.my_levels.levels.get(id) } else { none }
+pub live is_open = @made is not none
+
+// A level's earlier versions, and the layout that this tab left it with.
+data Edits { history: undo.History<Made>, latest: Layout }
+
+var edits = Map<LevelId, Edits>()
+var picked: Piece? = none
+
+// What's in the name's field while it's being typed, which may not be a name yet.
+pub data Typing { text: Text, before: Name }
+
+pub var typing: Typing? = none
+
+// Once another tab has edited the level, Undo would erase its work, and the piece may have gone.
+live is_current = @id is some(id) and @edits.get(id)?.latest == @made?.layout
+
+pub live selected: Piece? = if @is_current { @picked } else { none }
+
+pub live can_undo = (@typing is some(typing) and typing.before != @made?.name)
+  or (@is_current and @id is some(id) and @edits.get(id) is some(it) and it.history.can_undo())
+
+pub fn start_plain() -> Bool { start("My level", plain_field) }
+
+// Copies the level that's on the screen.
+pub fn start_copy() -> Bool {
+  if (@made else game.made) is some(original) { return start(original.name, original.layout) }
+  level = game.round.level
+  start(level.name, layout_of(level) else panic("{level.name} is outside the editor's limits"))
+}
+
+// These return false, and say why, if there's no room for another level.
+fn start(name: Name, layout: Layout) -> Bool {
+  added = saved.add(Made { name, layout }) else {
+    toasts.show("There's no room for another level. Delete one from My levels first.", kind: :error)
+    return false
+  }
+
+  show(added)
+  true
+}
+
+pub fn open(level: Made, kept_as: LevelId?) -> Bool {
+  if level.is_received or kept_as is none { return start(level.name, level.layout) }
+  show(kept_as)
+  true
+}
+
+pub fn close() { show(none) }
+
+fn show(level: LevelId?) {
+  finish_typing()
+  @id = level
+  @picked = none
+}
+
+pub fn play() {
+  level = @made else return
+  if not is_playable(level.layout) { return }
+  game.open_made(level, @id)
+  close()
+}
+
+// Makes one edit, and selects a piece. If nothing has changed, there's nothing lost or to undo.
+pub fn change(layout: Layout, select: Piece?) {
+  finish_typing()
+  before = @made else return
+  catch_up()
+  if layout != before.layout {
+    remember(before)
+    save(Made { name: before.name, layout })
+  }
+
+  @picked = select
+}
+
+pub fn type_name(text: Text) {
+  level = @made else return
+  before = @typing?.before else level.name
+  catch_up()
+  save(Made { ..level, name: Name.of(text.trim()) else before })
+  @typing = Typing { text, before }
+}
+
+// All that was typed is one edit.
+pub fn finish_typing() {
+  before = @typing.take()?.before else return
+  if @made is some(level) and level.name != before { remember(Made { ..level, name: before }) }
+}
+
+pub fn take_back() {
+  finish_typing()
+  catch_up()
+  var level = copy (@made else return)
+  if edit @edits.get(@id else return) is some(it) { it.history.undo(edit level) }
+  save(level)
+  @picked = none
+}
+
+fn catch_up() {
+  (some(open_id), some(level)) = (@id, @made) else return
+  if @is_current { return }
+  @edits[open_id] = Edits { history: undo.History<Made>.new(), latest: level.layout }
+  @picked = none
+}
+
+fn remember(version: Made) {
+  if edit @edits.get(@id else return) is some(it) { it.history.record(version) }
+}
+
+fn save(version: Made) {
+  open_id = @id else return
+  saved.revise(open_id, version)
+  if edit @edits.get(open_id) is some(it) { it.latest = version.layout }
+}

@@ -1,0 +1,116 @@
+import test_tabs { BrowserTab, css }
+
+import ../maker { edit_ring, kept, link_to, open_in, play_stroke, shows_hint }
+import ../player { open_game, scores }
+import ../rules/fixtures { ring_copy, won_ring }
+
+with test_tabs
+
+const how_to_win = "To get a hint and a link, play this level and get nine in ten home."
+
+fn has_link(tab: BrowserTab) -> Bool {
+  expect tab.is_visible(how_to_win) != tab.is_visible("Copy level link")
+  tab.is_visible("Copy level link")
+}
+
+test "a copy has a hint and a link once it's won, and earns its original nothing" {
+  set_time_limit(120s)
+  tab = edit_ring()
+  tab.click("Play")
+  tab.press("h")
+  expect not has_link(tab) and not shows_hint(tab) and tab.is_disabled("Hint")
+  play_stroke(tab)
+  expect tab.count(css(".goals .met")) == 3 and kept(tab) == [won_ring()]
+  expect tab.texts(css(".levels b")).join("") == "" and not tab.is_visible("Next level")
+  tab.click("Copy level link")
+  expect tab.copied()?.ends_with(link_to(won_ring())) == true
+  tab.click("Try again")
+  tab.click("Hint")
+  expect shows_hint(tab)
+}
+
+test "any edit but the name takes away the link, the hint and the stars, until it's undone" {
+  set_time_limit(120s)
+  tab = open_in("maker", "/", levels: [won_ring()])
+  tab.click("My levels")
+  tab.click("Edit The Ring")
+  tab.type("Name", "For Philip")
+  expect has_link(tab)
+  tab.type("Drops", "1")
+  expect not has_link(tab) and kept(tab)[0].best.stars == 0
+  tab.click("Play")
+  expect tab.is_disabled("Hint") and scores(tab) == ["0", "150", "1", "45 s"]
+  tab.click("Edit")
+  tab.click("Undo")
+  expect has_link(tab) and kept(tab) == [Made { ..won_ring(), name: "For Philip" }]
+
+  tab.type("Drops", "1")
+  tab.type("Name", "One drop")
+  tab.click("Play")
+  play_stroke(tab)
+  expect has_link(tab) and tab.count(css(".goals .met")) == 2 and scores(tab)[0] == "150"
+
+  // Undoing a name that was typed before the win doesn't undo the win.
+  tab.click("Edit")
+  tab.click("Undo")
+  expect has_link(tab) and tab.value("Name") == "For Philip" and kept(tab)[0].best.stars == 2
+}
+
+test "a name that's empty or too long isn't taken" {
+  tab = edit_ring()
+  for name in ["", "   ", "a".repeat(31)] {
+    tab.type("Name", name)
+    expect tab.is_visible("A name has 1 to 30 characters.") and kept(tab)[0].name == "The Ring"
+  }
+
+  tab.focus("Drops")
+  expect tab.value("Name") == "The Ring" and tab.is_disabled("Undo")
+}
+
+test "Undo takes back 25 edits in turn, and each level has its own" {
+  set_time_limit(120s)
+  tab = edit_ring()
+  for seconds in 46..=70 { tab.type("Seconds", "{seconds}") }
+  tab.click("My levels")
+  tab.click("New level")
+  expect tab.is_disabled("Undo")
+  tab.click("My levels")
+  tab.click("Edit The Ring")
+  for seconds in reverse 45..70 {
+    tab.click("Undo")
+    expect tab.value("Seconds") == "{seconds}"
+  }
+
+  expect tab.is_disabled("Undo") and kept(tab).map(it => it.layout) == [ring_copy(), plain_field]
+}
+
+test "editing a received level makes a copy, which has to be won again" {
+  tab = open_in("friend", link_to(won_ring()))
+  received = kept(tab)[0]
+  tab.click("Edit a copy")
+  expect not has_link(tab) and not tab.address().contains("level")
+  tab.type("Drops", "5")
+  expect kept(tab)
+    == [received, Made { name: "The Ring", layout: Layout { ..ring_copy(), drops: 5 } }]
+}
+
+test "two tabs can edit one level, and neither undoes or wins what the other has changed" {
+  set_time_limit(120s)
+  (first, second) = (edit_ring(), open_game())
+  first.type("Drops", "4")
+  second.click("My levels")
+  second.click("Edit The Ring")
+  second.type("Seconds", "60")
+  expect first.value("Seconds") == "60" and first.is_disabled("Undo")
+
+  first.click("Play")
+  second.type("Drops", "5")
+  play_stroke(first)
+  expect kept(first)
+    == [Made { name: "The Ring", layout: Layout { ..ring_copy(), drops: 5, seconds: 60 } }]
+
+  first.click("My levels")
+  first.click("Delete The Ring")
+  first.click("Delete")
+  expect second.texts(css("#level")) == ["Level 1 The Ring"]
+}
