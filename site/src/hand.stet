@@ -60,7 +60,7 @@ pub fn lift(event: PointerEvent) {
 }
 
 // No pointerup comes if a context menu swallows it, or while another of a mouse's buttons is down.
-fn is_down(event: PointerEvent) -> Bool {
+pub fn is_down(event: PointerEvent) -> Bool {
   // A finger can't hover.
   if event.touch { return true }
   details = browser.event_of(event.handle)?.as<MouseEvent>() else panic("it's a pointer's event")
@@ -69,6 +69,6 @@ fn is_down(event: PointerEvent) -> Bool {
 
 const main_button = 1
 
-fn place_of(event: PointerEvent) -> Point {
+pub fn place_of(event: PointerEvent) -> Point {
   Camera { width: event.width, height: event.height }.place_at(event.x, event.y)
 }

@@ -1,6 +1,9 @@
 // What the page tests do with the field, in its own units.
 import test_tabs { BrowserTab, TestColor, css, open_blank_tab, wait }
 
+// The top canvas, in a round or in the editor.
+const field = "#ants, #plan"
+
 // Few frames keep a long round quick to test, and the ticks come at the same rate anyway.
 pub fn open_game(address: Str = "/") -> BrowserTab {
   tab = open_blank_tab()
@@ -11,12 +14,12 @@ pub fn open_game(address: Str = "/") -> BrowserTab {
 }
 
 pub fn pixel(tab: BrowserTab, units: Int) -> F64 {
-  box = tab.bounding_box(css("#ants"))
+  box = tab.bounding_box(css(field))
   F64(units) * max(box.width, box.height) / 960.0
 }
 
 pub fn point_to(tab: BrowserTab, x: Int, y: Int) {
-  tab.point_at(css("#ants"), pixel(tab, x), pixel(tab, y))
+  tab.point_at(css(field), pixel(tab, x), pixel(tab, y))
 }
 
 pub fn drag(tab: BrowserTab, points: [(Int, Int)]) {
@@ -32,7 +35,7 @@ pub fn drag(tab: BrowserTab, points: [(Int, Int)]) {
 pub fn draw_exit(tab: BrowserTab) { drag(tab, [(318, 301), (520, 274)]) }
 
 pub fn color(tab: BrowserTab, x: Int, y: Int) -> TestColor {
-  tab.color_at(css("#ants"), pixel(tab, x), pixel(tab, y))
+  tab.color_at(css(field), pixel(tab, x), pixel(tab, y))
 }
 
 pub fn has_scent(tab: BrowserTab, x: Int, y: Int) -> Bool {

@@ -22,6 +22,11 @@ pub fn draw_mills(pen: Pen, camera: Camera, layout: Layout) {
   }
 }
 
+// This also shows where a piece is being dragged, since the scenery waits for the drag to end.
+pub fn draw_selection(pen: Pen, layout: Layout, piece: Piece) {
+  tint(pen, layout, piece, "rgb(255 244 220 / 0.25)", grow: 4.0)
+}
+
 pub fn draw_fault(pen: Pen, layout: Layout, piece: Piece) {
   tint(pen, layout, piece, "rgb(255 60 50 / 0.7)")
 }

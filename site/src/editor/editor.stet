@@ -2,17 +2,39 @@
 import icons { Icon }
 
 import ../made_bar { Rewards }
+import ../rules/editing { Tool }
 import ../rules/faults { faults_of }
 import ../rules/made { Made }
 import ./draft
 import ./plan { Plan }
+import ./selection { Selection }
 import ./settings { Settings }
+import ./tools
+
+table tool_label(tool: Tool) -> Str {
+  :move   => "Move"
+  :mill   => "Mill"
+  :root   => "Root"
+  :puddle => "Puddle"
+}
+
+table tool_advice(tool: Tool) -> Str {
+  :move   => "Drag a piece to move it, or tap one to change or remove it."
+  :mill   => "Tap where the middle of a new mill should be."
+  :root   => "Drag to draw a root, from its thick end to its tip."
+  :puddle => "Drag to draw a puddle. Scent fades fast on the damp ground round it."
+}
 
 pub view Editor(level: Made) {
   live faults = faults_of(level.layout)
 
   <div class="toolbar">
-    <button disabled={not draft.can_undo} on.click={draft.take_back()}>
+    for tool in Tool.all {
+      <button aria-pressed={tool == tools.tool} on.click={tools.choose(tool)}>
+        <Icon name={if tool == :move { icons.move } else { icons.plus }}/>{tool_label(tool)}
+      </button>
+    }
+    <button disabled={not draft.can_undo} on.click={tools.undo()}>
       <Icon name={icons.undo_2}/>"Undo"
     </button>
     <button class="primary" disabled={not @faults.is_empty()} on.click={draft.play()}>
@@ -23,9 +45,12 @@ pub view Editor(level: Made) {
   <p class="advice" class.alarm={not @faults.is_empty()} role="status">
     if not @faults.is_empty() {
       "{@faults.map(it => it.reason()).join(" ")} The level can't be played like that."
+    } else {
+      {tool_advice(tools.tool)}
     }
   </p>
   <div class="settings">
+    <Selection layout={level.layout}/>
     <Settings level={level}/>
     <div class="made-bar"><Rewards level={level}/></div>
   </div>

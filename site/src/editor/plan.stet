@@ -6,11 +6,13 @@ import ../draw/pieces
 import ../rules/faults { faults_of }
 import ../rules/layout { Layout }
 import ../still { keep_painted }
-import ./draft
+import ./tools
+
+live preview = tools.preview()
 
 pub view Plan(layout: Layout) {
   task repaint {
-    restart on layout
+    restart on @preview
 
     await next_draw()
     paint(document.element("canvas#plan"))
@@ -23,7 +25,14 @@ pub view Plan(layout: Layout) {
       key={(layout.nest, copy layout.roots, copy layout.puddles, layout.seed)}
       on.mount={keep_painted(element, :draft)}
     ></canvas>
-    <canvas id="plan" on.mount={follow_size(element)}></canvas>
+    <canvas
+      id="plan"
+      on.mount={follow_size(element)}
+      on.pointerdown={tools.press(event)}
+      on.pointermove={tools.move(event)}
+      on.pointerup={tools.lift(event)}
+      on.pointercancel={tools.interrupt(event)}
+    ></canvas>
   </div>
 }
 
@@ -35,9 +44,11 @@ fn follow_size(canvas: HTMLCanvasElement) {
 }
 
 fn paint(canvas: HTMLCanvasElement) {
-  (some(pen), some(shown)) = (canvas.get_context("2d"), draft.made?.layout) else return
+  pen = canvas.get_context("2d") else return
+  (shown, selected) = @preview else return
   camera = camera_for(canvas)
   camera.aim(pen)
+  if selected is some(piece) { pieces.draw_selection(pen, shown, piece) }
   pieces.draw_mills(pen, camera, shown)
   for fault in faults_of(shown) { pieces.draw_fault(pen, shown, fault.piece) }
 }
