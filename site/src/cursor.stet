@@ -23,13 +23,9 @@ pub fn press_key(event: KeyEvent, is_turned: Bool) {
   if event.ctrl or event.alt or event.meta { return }
   step = if event.shift { 3 } else { 15 }
   match event.key {
-    "ArrowLeft" => move_by(-step, 0, is_turned)
-    "ArrowRight" => move_by(step, 0, is_turned)
-    "ArrowUp" => move_by(0, -step, is_turned)
-    "ArrowDown" => move_by(0, step, is_turned)
     "Enter" | " " => if not event.repeat { mark() }
     "Escape" => cancel()
-    else => return
+    else => @place = after_arrow(current_place(), event.key, step, is_turned) else return
   }
 
   event.prevent_default()
@@ -37,10 +33,18 @@ pub fn press_key(event: KeyEvent, is_turned: Bool) {
 
 fn current_place() -> Point { @place else game.round.level.mills[0].ring.center }
 
-fn move_by(right: Int, down: Int, is_turned: Bool) {
+// Returns none if the key isn't an arrow.
+pub fn after_arrow(from: Point, key: Str, step: Int, is_turned: Bool) -> Point? {
+  (right, down) = match key {
+    "ArrowLeft" => (-step, 0)
+    "ArrowRight" => (step, 0)
+    "ArrowUp" => (0, -step)
+    "ArrowDown" => (0, step)
+    else => return none
+  }
+
   (x, y) = if is_turned { (down, -right) } else { (right, down) }
-  from = current_place()
-  @place = point(from.x + x, from.y + y).nearest_on_field()
+  point(from.x + x, from.y + y).nearest_on_field()
 }
 
 fn mark() {

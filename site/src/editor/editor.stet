@@ -45,6 +45,10 @@ pub view Editor(level: Made) {
   <p class="advice" class.alarm={not @faults.is_empty()} role="status">
     if not @faults.is_empty() {
       "{@faults.map(it => it.reason()).join(" ")} The level can't be played like that."
+    } else if tools.is_keyed {
+      "Move with the arrows, and press Enter to finish. Escape cancels it."
+    } else if tools.place is not none {
+      "Move with the arrows, or finely with Shift. Enter picks up or adds a piece, and Delete removes one."
     } else {
       {tool_advice(tools.tool)}
     }

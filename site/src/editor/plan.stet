@@ -2,6 +2,7 @@
 import browser
 
 import ../draw/camera { camera_for, sharpen }
+import ../draw/marks
 import ../draw/pieces
 import ../rules/faults { faults_of }
 import ../rules/layout { Layout }
@@ -12,7 +13,7 @@ live preview = tools.preview()
 
 pub view Plan(layout: Layout) {
   task repaint {
-    restart on @preview
+    restart on @preview, tools.place
 
     await next_draw()
     paint(document.element("canvas#plan"))
@@ -27,6 +28,11 @@ pub view Plan(layout: Layout) {
     ></canvas>
     <canvas
       id="plan"
+      role="application"
+      aria-label="The level's field. Move with the arrow keys, and press Enter at each end of a drag."
+      tabindex="0"
+      on.keydown={tools.press_key(event, camera_for(document.element("canvas#plan")).is_turned())}
+      on.blur={tools.cancel()}
       on.mount={follow_size(element)}
       on.pointerdown={tools.press(event)}
       on.pointermove={tools.move(event)}
@@ -51,4 +57,5 @@ fn paint(canvas: HTMLCanvasElement) {
   if selected is some(piece) { pieces.draw_selection(pen, shown, piece) }
   pieces.draw_mills(pen, camera, shown)
   for fault in faults_of(shown) { pieces.draw_fault(pen, shown, fault.piece) }
+  if tools.place is some(place) { marks.draw_cursor(pen, place, none) }
 }

@@ -117,3 +117,48 @@ test "on a phone, one finger draws a root, and a second or an interrupted one do
   tab.tap("Remove")
   expect kept(tab)[0].layout == ring_copy()
 }
+
+fn press_keys(tab: BrowserTab, keys: [(Str, Int)]) {
+  tab.focus(css("#plan"))
+  for (key, times) in keys {
+    for _ in 0..times { tab.press(key) }
+  }
+}
+
+test "pieces can be moved, added and removed by keyboard alone" {
+  set_time_limit(120s)
+  tab = edit_ring()
+  press_keys(tab, [("enter", 1), ("left", 5), ("escape", 1), ("right", 5)])
+  expect kept(tab)[0].layout == ring_copy()
+  press_keys(tab, [("enter", 1), ("left", 2), ("shift+up", 1), ("enter", 1)])
+  expect tab.texts(css("#selected")) == ["Mill 1 at (310, 399)"]
+
+  // The puddle is straight, though the cursor goes round a corner.
+  tab.press_in("Puddle", "enter")
+  press_keys(tab, [("enter", 1), ("up", 6), ("right", 4), ("down", 6), ("enter", 1)])
+  expect kept(tab)[0].layout.puddles[1].knots.map(it => it.center)
+    == [point(310, 399), point(350, 399)]
+
+  tab.press_in("Mill", "enter")
+  press_keys(tab, [("right", 22), ("enter", 1)])
+  expect tab.texts(css("#selected")) == ["Mill 2 at (570, 399)"]
+  press_keys(tab, [("left", 23), ("delete", 2)])
+  layout = kept(tab)[0].layout
+  expect layout.puddles == ring_copy().puddles and layout.mills.map(it => it.center.x) == [570]
+}
+
+test "a drag keeps to its own tool, whatever the keys do meanwhile" {
+  tab = edit_ring()
+  point_to(tab, 690, 250)
+  tab.pointer_down()
+  point_to(tab, 750, 250)
+  press_keys(tab, [("enter", 1), ("left", 2), ("enter", 1)])
+  point_to(tab, 800, 250)
+  tab.pointer_up()
+  expect kept(tab)[0].layout == Layout { ..ring_copy(), nest: point(800, 250) }
+}
+
+test "random clicks, keys and reloads in the editor break nothing" {
+  set_time_limit(120s)
+  edit_ring().run_random_steps(40)
+}
