@@ -92,7 +92,7 @@ class Game:
             message += byte
         return json.loads(message)
 
-    def open(self, first_script=""):
+    def open(self, first_script="", query=""):
         """Opens the page as a new visitor, who has nothing saved and hasn't pressed anything."""
         self.session = None
         if self.visitor:
@@ -102,7 +102,7 @@ class Game:
         self.session = self.call("Target.attachToTarget", **tab, flatten=True)["sessionId"]
         self.call("Page.enable")
         self.call("Page.addScriptToEvaluateOnNewDocument", source=first_script)
-        self.call("Page.navigate", url=f"http://127.0.0.1:{self.server.server_port}/")
+        self.call("Page.navigate", url=f"http://127.0.0.1:{self.server.server_port}/{query}")
         self.wait_until("document.querySelector('#ants')?.width > 300")
 
     def ask(self, expression):

@@ -44,14 +44,21 @@ pub fn fill_shape(pen: Pen, shape: Shape, color: Str, grow: F64 = 0.0, shift: F6
   slices = shape.slices()
   pen.fill_style = color
   pen.begin_path()
-  for i in 1..slices.size {
-    (from, to) = (slices[i - 1], slices[i])
+  var latest = (0.0, 0.0)
+  for i, from in slices {
+    to = slices[min(i + 1, slices.size - 1)]
 
     // The discs in between smooth out the edge.
     for part in [0.0, 0.33, 0.67] {
       x = between(from.center.x, to.center.x, part) + shift
       y = between(from.center.y, to.center.y, part) + shift
       radius = max(between(from.radius, to.radius, part) + grow, 0.0)
+
+      // A browser takes seconds to fill thousands of discs that overlap. So between knots, one is
+      // left out if the dent that that leaves is under a tenth of a unit deep.
+      dent = ((x - latest.0).powi(2) + (y - latest.1).powi(2)) / (8.0 * radius)
+      if dent < 0.1 and not (part == 0.0 and shape.knots.has(from)) { continue }
+      latest = (x, y)
       pen.move_to(x + radius, y)
       pen.arc(x, y, radius, 0, tau)
     }

@@ -1,5 +1,6 @@
 import ./fixtures { exit, played, stray, won_ring }
 import ./progress { Best }
+import ./sketch { Sketch }
 
 fn ring_parcel(has_replay: Bool = false) -> Parcel {
   made = won_ring()
@@ -75,4 +76,49 @@ test "no forgery with one byte changed and a good checksum makes the reader pani
   }
 
   expect opened > 0
+}
+
+// This goes down one side of the field and back up, at the greatest length and thickness.
+fn longest_sketch(x: Int) -> Sketch {
+  var sketch = Sketch(point(x, 40), 168)
+  sketch.extend(point(x, 680))
+  sketch.extend(point(x, 0))
+  sketch
+}
+
+// Every list is as long as it can be, and has a number that takes two bytes wherever one can.
+fn largest_parcel() -> Parcel {
+  layout = Layout {
+    nest: point(330, 330),
+    mills: [point(330, 520), point(165, 235), point(495, 235)]
+      .map(center => PlacedMill { center, size: :largest, spin: :clockwise })
+      .list(),
+    roots: List.filled_by(6, i => longest_sketch(820 + 10 * i).root() else never),
+    puddles: List.filled_by(6, i => longest_sketch(730 + 10 * i).puddle() else never),
+    drops: 6,
+    seconds: 90,
+    seed: 255,
+  }
+
+  var made = Made { name: "🐜".repeat(30), layout }
+  inward = [(240, 470), (255, 180), (495, 335)].map(
+    ((x, y)) => [point(x, y), point(330, 330), point(x, y)].list()
+  )
+  round = played(made.level(), inward.list() + inward.list(), tick: 300)
+  made.record(round)
+  parcel_of(made, round.dabs) else panic("only {round.world.home} got home")
+}
+
+// test/largest.py opens this link in the built site. To write it again after raising `version`:
+//
+//     stet eval -v site/src/rules/parcel.stet 'largest_parcel().code()'
+const largest_link: Str = embed "largest_link.txt"
+
+test "the largest level's replay link leaves 1,500 of its 8,000 characters for the site's address" {
+  set_time_limit(120s)
+  largest = largest_parcel()
+  expect largest.solution.size == 6 * 26 and largest.replay?.size == 6 * 26
+  expect (largest.layout.roots + largest.layout.puddles).all(it => it.knots.size == 31)
+  expect largest.code().size <= 6500 and from_code(largest.code()) == largest
+  expect from_code(largest_link.trim()) == largest
 }
