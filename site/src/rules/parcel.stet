@@ -24,6 +24,9 @@ pub fn parcel_of(made: Made, replay: List<Dab>?) -> Parcel? {
 }
 
 pub fn Parcel.received(self) -> Made {
+  claim result.layout == @layout and result.solution == @solution
+  claim result.is_received and result.best.stars == 0 and result.best.home == 0
+
   Made { name: @name, layout: @layout, solution: @solution, is_received: true }
 }
 
