@@ -1,6 +1,9 @@
 import test_tabs { BrowserTab, css, wait }
 
+import ./maker { link_to, open_in, play_stroke }
 import ./player { drag, draw_exit, figure, has_scent, open_game }
+import ./rules/fixtures { won_ring }
+import ./rules/made { Made }
 
 with test_tabs
 
@@ -63,6 +66,20 @@ test "the field and its picture have room in a window of any shape" {
 
   for width in [320, 400, 480, 600, 601, 700, 1280] {
     for height in [200, 320, 390, 560, 561, 600, 1000] { expect_room(tab, width, height) }
+  }
+}
+
+test "a made level with the widest name has room in a round, in its results and in the editor" {
+  set_time_limit(120s)
+  tab = open_in("friend", link_to(Made { ..won_ring(), name: "W".repeat(30) }))
+  match each("round", "results", "editor") {
+    "results" => play_stroke(tab)
+    "editor" => tab.click("Edit a copy")
+    else => {}
+  }
+
+  for (width, height) in [(320, 200), (320, 568), (601, 561), (700, 1000), (800, 390)] {
+    expect_room(tab, width, height)
   }
 }
 

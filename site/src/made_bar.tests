@@ -1,4 +1,4 @@
-import test_tabs { css, wait }
+import test_tabs { becomes_true, css, wait }
 
 import ./maker { kept, link_to, open_in, play_stroke, run_to_end, shows_hint }
 import ./player { draw_exit, figure, scores }
@@ -72,4 +72,24 @@ test "a level that has the name of one of the eight still has its own scenery" {
   wait(200ms)
   water = tab.color_at(css("#scenery"), x, y)
   expect soil.b < soil.r and water.b > water.r + 30 and not tab.address().contains("level")
+}
+
+test "a level that isn't won still has a picture to save, whatever its name" {
+  set_time_limit(120s)
+  name = "../<b>🐜</b>"
+  tab = open_in("maker", "/", levels: [
+    Made { name, layout: Layout { ..ring_copy(), nest: point(860, 420) } },
+  ])
+  tab.click("My levels")
+  tab.click("Play {name}")
+  play_stroke(tab)
+  tab.click("Save picture")
+
+  // Chromium encodes a picture between real frames, and taking a screenshot makes it draw one.
+  expect becomes_true(30s, () => {
+    tab.screenshot("saving-made")
+    tab.downloads().size == 1
+  })
+
+  expect tab.downloads()[0].body.be32(16) == 1920 and tab.texts(css("#level")) == [name]
 }

@@ -1,5 +1,6 @@
 import test_tabs { BrowserTab, css, wait }
 
+import ./maker { kept }
 import ./player { drag, draw_exit, open_game }
 
 with test_tabs
@@ -43,4 +44,17 @@ test "saved progress that makes no sense is set aside" {
   tab.store(:local, "ant-mill.progress", `{"bests":{"The Ring":{"stars":9,"home":140}}}`)
   tab.reload()
   expect stars(tab).sum() == 0 and tab.texts(css("#level")) == ["Level 1 The Ring"]
+}
+
+test "stars that were saved before there were made levels stay with the eight, and not with a copy" {
+  tab = open_game()
+  earlier = `{"bests":{"The Ring":{"stars":2,"home":140}}}`
+  tab.store(:local, "ant-mill.progress", earlier)
+  tab.click("My levels")
+  tab.click("Copy this level")
+  expect stars(tab).sum() == 2 and kept(tab)[0].best.stars == 0
+  tab.click("My levels")
+  tab.click("Delete The Ring")
+  tab.click("Delete")
+  expect tab.stored(:local, "ant-mill.progress") == earlier
 }

@@ -114,3 +114,15 @@ test "two tabs can edit one level, and neither undoes or wins what the other has
   first.click("Delete")
   expect second.texts(css("#level")) == ["Level 1 The Ring"]
 }
+
+test "a level can still be made, won and sent when the browser has no room to save it" {
+  set_time_limit(120s)
+  tab = open_game()
+  tab.set_storage_full(true)
+  tab.click("My levels")
+  tab.click("Copy this level")
+  tab.type("Drops", "1")
+  tab.click("Play")
+  play_stroke(tab)
+  expect scores(tab)[..3] == ["150", "0", "0"] and has_link(tab) and kept(tab) == []
+}
