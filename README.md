@@ -41,8 +41,9 @@ Some things that you might not expect:
 
 "My levels" starts a level from a plain field, or from a copy of the one on screen. Choose a tool,
 and drag on the field to move a piece, place a mill, or draw a root or a puddle. By keyboard, tab to
-the field, move with the arrows, and press Enter where the drag would begin and end. Every edit is
-kept at once, and Undo takes them back, a whole drag at a time, until the page is reloaded.
+the field, move with the arrows, and press Enter where the drag would begin and end, or Delete on a
+piece. Every edit is kept at once, and Undo takes back a level's last 1,000, a whole drag at a time,
+until the page is reloaded or another tab edits the level.
 
 - A level has a nest, one to three mills, up to six roots and six puddles, 1 to 6 drops, 20 to 90
   seconds, and a name of 1 to 30 characters, which are counted as Unicode code points.
@@ -60,6 +61,7 @@ kept at once, and Undo takes them back, a whole drag at a time, until the page i
 - A link's level is already there if a won level has the same name, pieces, drops and time. That one
   is opened, and keeps its own solution and best result. A level that's been renamed is another one.
 - A received level always keeps its maker's solution, and editing it makes a copy.
+- A nest that's very near a mill can draw its ants home unaided. The round still needs one stroke.
 
 ## Its rules
 
@@ -108,6 +110,20 @@ these rules at the right times, and draws what they say, is only tested.
   every marching ant's place to its own path, and nothing else. Painting the paths is only tested.
 - **The stars are as "How to play" says,** each for its own goal, and recording a round never lowers
   a best result.
+- **Every made level that opens from a link can be won,** even if the link is forged: a round with
+  just its solution's dabs ends with nine in ten home. That's checked each time a link is opened, by
+  playing the solution through, and it's proved that no link gets past the check. A level that's
+  already in "My levels" isn't checked again.
+- **On a level that can be played,** no place in the nest or a band is under a root or a puddle or
+  at the edge, and none is in two of them. That a level is never refused without such a reason, and
+  that the right piece is marked, is only tested.
+- **Adding, receiving, editing, playing or deleting one of "My levels" changes no other,** whatever
+  their names. There are never more than 20, one is turned away only when there are 20, and a link's
+  level that's already there adds nothing. That the eight levels' stars stay apart is only tested.
+- **A made level's solution is its maker's first round with the most stars,** once one gets nine in
+  ten home, and only a finished round on the level as it stands counts. Until then it has no hint
+  and nothing to put in a link. A new name keeps the solution and the best result. That the editor's
+  other edits take them away, and that Undo brings them back, is only tested.
 
 These are only tested:
 
@@ -118,6 +134,11 @@ These are only tested:
   times when drawn exactly in a pause, and 16 when drawn at a hand's pace and up to 5 units off.
 - An old link is refused or ends just as it did. That's tested on ten sample links, which cover
   every level, down to the scent on each spot.
+- A copy of each of the eight levels has the same pieces, drops, time and seed as its original.
+- A made level's link reads back as it was sent. Two samples are refused when cut short anywhere, or
+  with any one character changed, and so are forgeries that break the editor's limits.
+- The largest level plays at full speed, and its replay link is under 6,500 characters, besides the
+  site's address.
 - On the page, a replay or a link ends as its round did, at another frame rate too, and earns no
   stars.
 - Spotting a new mill, and all that the page shows, saves and does with a pointer, a finger or the
@@ -129,16 +150,23 @@ These are only tested:
 ## The code
 
 - site/src/rules has the game, in whole numbers, with no vars or views. Start at round.stet, and go
-  down through world.stet to ant.stet and steering.stet.
+  down through world.stet to ant.stet and steering.stet. For made levels, start at layout.stet, and
+  go on to made.stet, shelf.stet ("My levels") and parcel.stet (their links).
 - site/src/draw paints the canvases.
 - site/src/game.stet has the page's state and its clock. hand.stet and cursor.stet turn input into
   strokes, and most of the files beside them are views.
+- site/src/editor is the editor. draft.stet has its level and Undo, and tools.stet its input.
 - test has scripts that play the built site in Chromium, for what a page test can't hear or do.
 
 If you change how ants behave, or change a level, raise `version` in rules/recording.stet, so that
 older links are refused. The sample links in rules/old_links.txt fail their test until you do, and
-rules/recording.tests says how to add the new version's. A hint can change without that.
+rules/recording.tests says how to add the new version's. A hint can change without that. Made levels'
+links carry the same `version`, but the solutions in "My levels" don't, so a change to the ants
+would have to check those again.
 
-The page uses Stet's look, icons, toasts and shortcuts. It leaves out widgets/tabs for the levels,
-since an arrow key would throw away the round in play, and widgets/dialog for the results, which
-would cover the picture. extra/gestures is for panning and zooming, which the field doesn't do.
+The page uses Stet's look, icons, toasts, shortcuts, dialogs and undo. It leaves out widgets/tabs
+for the levels, since an arrow key would throw away the round in play, and for the editor's tools,
+which have no panels. A dialog for the results would cover the picture. "My levels" is a short list
+with nothing to sort or filter, so it isn't an extra/data_table, and the editor's choices are plain
+text, so they aren't widgets/menus. extra/gestures is for panning and zooming, which the field
+doesn't do.

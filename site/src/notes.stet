@@ -10,6 +10,7 @@ pub view Notes() {
         "Ants can't tell your scent from their own. They like strong trails and gentle turns."
       </li>
       <li>"By keyboard, tab to the field, move with the arrows, and press Enter at each end."</li>
+      <li>"In My levels you can make a level of your own, win it, and send it to a friend."</li>
       <li>"Real army ants are nearly blind, and can march in a mill until they drop."</li>
     </ul>
   </details>
