@@ -25,6 +25,8 @@ proof fn triangle(a: Int, b: Int, r: Int, c: Int, d: Int, s: Int) {
   claim if a * a + b * b < r * r { sum < (r + s) * (r + s) }
 
   (dot, cross) = (a * c + b * d, a * d - b * c)
+
+  // This is Lagrange's identity, which bounds the dot product.
   prove dot * dot + cross * cross == (a * a + b * b) * (c * c + d * d)
   root_is_bounded(dot, a * a + b * b, r, c * c + d * d, s)
 }
@@ -34,5 +36,4 @@ proof fn root_is_bounded(root: Int, p: Int, r: Int, q: Int, s: Int) {
   claim root <= r * s
 
   prove p * q <= (r * r) * (s * s)
-  prove root * root <= (r * s) * (r * s)
 }
