@@ -12,6 +12,13 @@ Chromium.
     stet prove
     stet release        # writes the site to site/dist
 
+## A question for the owner
+
+**Should Take back ever lower the count of ants home?** The rules below say that the count never
+falls, and the ticket for Take back doesn't mention it. A stroke can't leave the replay while the
+ants that it brought home stay there. So the rule is kept, and the button is greyed out just while
+fewer ants would be home without the stroke. If the count may fall, that's one condition to remove.
+
 ## How to play
 
 Drag from the ring, the way the ants are already going. Each drop makes one short stroke, which soon
@@ -23,9 +30,9 @@ replays the round for a friend.
 There are eight levels, each with a hint. You earn a star for getting half of the ants home, another
 for nine in ten, and a third for doing that with a drop to spare. Your browser keeps your best.
 
-P pauses, and you can draw while it's paused. F runs four times as fast, R restarts, and H shows the
-hint. To draw by keyboard, tab to the field, move with the arrows, and press Enter at each end of a
-stroke.
+P pauses, and you can draw while it's paused. Z takes back a stroke, F runs four times as fast, R
+restarts, and H shows the hint. To draw by keyboard, tab to the field, move with the arrows, and
+press Enter at each end of a stroke.
 
 Some things that you might not expect:
 
@@ -36,6 +43,20 @@ Some things that you might not expect:
 - The nest gives off ordinary scent a little way out. That's all that an ant knows of it.
 - A mill that nobody has touched for 45 seconds is set up again, since it would slowly drift.
 - A replay earns no stars.
+
+## Taking back a stroke
+
+"Take back", or Z, removes the latest stroke, running or paused, and pressing again removes the one
+before. Its drop comes back, and counts as spare. There's no redo.
+
+- **The round goes on from the same moment, as if the stroke had never been drawn.** Any ants that
+  it turned are at once where they would have been, and it isn't in the picture, the replay, a link,
+  or a made level's solution or hint. If they would all be home by now, the round ends.
+- The time that has passed stays spent, until every stroke has been taken back. Then the clock waits
+  for a first stroke again, and the mill counts as one that nobody has touched.
+- A drag that's under way draws nothing more, and a start that was marked by keyboard is forgotten.
+- The button is greyed out when there's no stroke, in a replay, and while fewer ants would be home
+  without the stroke. A round that has ended stays ended.
 
 ## Making a level
 
@@ -51,7 +72,8 @@ until the page is reloaded or another tab edits the level.
   other. It's 16 to 168 units thick at its thickest, since a root tapers to its tip and a puddle
   narrows toward its ends.
 - A mill's band is the ground within 16 units of its ring. A level can't be played while the nest or
-  a band touches a root, a puddle or the edge, or a band touches the nest or another band.
+  a band touches a root, a puddle or the edge, or a band touches the nest or another band. Two
+  mills that touch are both marked, and the editor says so once.
 - A level is won once a round on it gets nine in ten home. The maker's first round with the most
   stars is its solution, and only then does it have a hint and links. Any edit but the name takes
   away its solution and its best result. A copy starts with neither, even of a level that was won.
