@@ -3,7 +3,7 @@ import icons { Icon }
 
 import ../made_bar { Rewards }
 import ../rules/editing { Tool }
-import ../rules/faults { faults_of }
+import ../rules/faults { faults_of, reasons_for }
 import ../rules/made { Made }
 import ./draft
 import ./plan { Plan }
@@ -44,7 +44,7 @@ pub view Editor(level: Made) {
   <div class="stage"><Plan layout={level.layout}/></div>
   <p class="advice" class.alarm={not @faults.is_empty()} role="status">
     if not @faults.is_empty() {
-      "{@faults.map(it => it.reason()).join(" ")} The level can't be played like that."
+      "{reasons_for(@faults).join(" ")} The level can't be played like that."
     } else if tools.is_keyed {
       "Move with the arrows, and press Enter to finish. Escape cancels it."
     } else if tools.place is not none {

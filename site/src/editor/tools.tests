@@ -1,7 +1,7 @@
 import test_tabs { BrowserTab, css, role, wait }
 
 import ../maker { edit_ring, kept, open_in, play_stroke, run_to_end }
-import ../player { color, drag, pixel, point_to, scores }
+import ../player { color, drag, open_game, pixel, point_to, scores }
 import ../rules/fixtures { ring_copy, won_ring }
 import ../rules/geometry { point }
 import ../rules/layout { PlacedMill }
@@ -18,6 +18,18 @@ fn is_water(tab: BrowserTab, x: Int, y: Int) -> Bool {
   wait(200ms)
   tint = tab.color_at(css("#scenery"), pixel(tab, x), pixel(tab, y))
   tint.b > tint.r + 30
+}
+
+test "two mills that touch are both marked, and the editor says so once" {
+  tab = open_game()
+  tab.click("My levels")
+  tab.click("New level")
+  tab.click("Mill")
+  drag(tab, [(470, 420)])
+  expect tab.texts(role(:status)) == ["Mill 1 touches mill 2. The level can't be played like that."]
+  for mill in kept(tab)[0].layout.mills {
+    expect is_marked(tab, mill.center.x, mill.center.y + mill.size.radius + 12)
+  }
 }
 
 test "a piece that's at fault is marked, even after a reload, and stops the level being played" {

@@ -7,8 +7,19 @@ import ./shape { Shape }
 // `other` is none if it's the field's edge that the piece touches.
 pub data Fault { piece: Piece, other: Piece? }
 
-pub fn Fault.reason(self) -> Text {
+fn Fault.reason(self) -> Text {
   "{@piece.label()} touches {@other?.label().lower_ascii() else "the edge"}."
+}
+
+// Two mills that touch each other are both at fault, but that's only said once.
+pub fn reasons_for(faults: [Fault]) -> List<Text> {
+  var reasons = List<Text>()
+  for i, fault in faults {
+    is_said = faults[..i].any(said => said.piece == fault.other and said.other == fault.piece)
+    if not is_said { reasons.push(fault.reason()) }
+  }
+
+  reasons
 }
 
 pub fn is_playable(layout: Layout) -> Bool {

@@ -54,6 +54,16 @@ test "two bands that touch are both at fault, even if one ring is inside the oth
   }
 }
 
+test "two mills that touch are named once, and no other reason is left out" {
+  row = [mill_at(200, 400), mill_at(400, 400), mill_at(600, 400)]
+  said = reasons_for(faults_of(Layout { ..plain_field, nest: point(850, 100), mills: row }))
+  expect said == ["Mill 1 touches mill 2.", "Mill 3 touches mill 2."]
+
+  // Mill 1's one fault is the nest, so it's left to mill 2 to say that they touch.
+  crowded = Layout { ..plain_field, nest: point(100, 400), mills: row[..2] }
+  expect reasons_for(faults_of(crowded)) == ["Mill 1 touches the nest.", "Mill 2 touches mill 1."]
+}
+
 test "a puddle can be inside a ring, and its damp can be on the band" {
   for (radius, is_clear) in [(30, true), (73, true), (74, false)] {
     puddle = shape([(320, 400, radius), (340, 400, radius)])
