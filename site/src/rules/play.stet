@@ -1,0 +1,98 @@
+// A round as it's played or replayed, with what's needed to take its strokes back.
+import ./geometry { Point }
+import ./level { Level }
+import ./recording { lay_due }
+import ./run { Run }
+import ./stroke { Dab }
+
+pub type Play {
+  pub readonly run: Run,
+  // In a replay, this draws the strokes in place of the player.
+  pub readonly script: List<Dab>? = none,
+  // A stroke's scent can't just be rubbed out, since ants may have followed it, and the replay
+  // would then go another way. So each stroke has a run here in which it was never drawn. Only the
+  // last keeps up with the clock, and the others catch up when they become the last.
+  fallbacks: List<Run> = [],
+}
+  claim @fallbacks.size == if @script is none { strokes_in(@run.round.dabs) } else { 0 }
+  claim every i, fallback in @fallbacks {
+    identical(fallback.round.level, @run.round.level)
+      and fallback.round.tick <= @run.round.tick
+      and strokes_in(fallback.round.dabs) == i
+      and stops_before_a_stroke(fallback.round.dabs, @run.round.dabs)
+  }
+  claim if @fallbacks.last() is some(fallback) {
+    fallback.round.tick == @run.round.tick or fallback.round.is_over()
+  }
+
+spec fn strokes_in(dabs: [Dab]) -> Int { dabs.count(dab => dab.step == 0) }
+
+// Whether `kept` is the first few strokes of `all`, whole and unchanged, but not all of them.
+spec fn stops_before_a_stroke(kept: [Dab], all: [Dab]) -> Bool {
+  kept.size < all.size and kept == all[..kept.size] and all[kept.size].step == 0
+}
+
+pub fn Play.new(level: Level) -> Play { Play { run: Run(level) } }
+
+pub fn Play.replay(level: Level, take script: List<Dab>) -> Play {
+  var run = Run(level)
+  lay_due(script, edit run.round)
+  Play { run, script }
+}
+
+pub fn Play.advance(edit self) {
+  if @run.round.is_over() { return }
+  @run.advance()
+  if @script is some(script) { lay_due(script, edit @run.round) }
+  catch_up(edit @fallbacks, @run.round.tick)
+}
+
+fn catch_up(edit fallbacks: List<Run>, tick: Int) {
+  if fallbacks.is_empty() { return }
+  edit latest = fallbacks[fallbacks.size - 1]
+  while latest.round.tick < tick and not latest.round.is_over() { latest.advance() }
+}
+
+// Spends a drop. Returns false if there's none to spend, or if this is a replay.
+pub fn Play.begin_stroke(edit self, place: Point) -> Bool {
+  if @script is not none { return false }
+  before = copy @run
+  if not @run.round.begin_stroke(place) { return false }
+  @fallbacks.push(before)
+  true
+}
+
+pub fn Play.extend_stroke(edit self, target: Point) { @run.round.extend_stroke(target) }
+
+// The count of ants home never falls, so a stroke stays while fewer would be home without it.
+pub fn Play.can_take_back(self) -> Bool {
+  not @run.round.is_over()
+    and @fallbacks.last() is some(fallback)
+    and fallback.round.world.home >= @run.round.world.home
+}
+
+// Goes on as if the latest stroke had never been drawn. The round may then have ended already.
+pub fn Play.take_back(edit self) -> Bool {
+  spec before = old @run.round
+  claim result == (old self).can_take_back()
+  claim if not result { identical(self, old self) }
+
+  // It gives back exactly one drop, and leaves the earlier strokes as they were drawn.
+  claim if result {
+    @run.round.drops_left() == before.drops_left() + 1
+      and stops_before_a_stroke(@run.round.dabs, before.dabs)
+  }
+
+  // It's the same level at the same moment, unless the round would have ended sooner.
+  claim identical(@run.round.level, before.level)
+  claim @run.round.tick == before.tick or (@run.round.tick < before.tick and @run.round.is_over())
+
+  // The count never falls, an ended round stays ended, and a replay can't be tampered with.
+  claim @run.round.world.home >= before.world.home
+  claim if before.is_over() or old @script is not none { not result }
+
+  if not @can_take_back() { return false }
+  @run = @fallbacks.pop() else never
+  catch_up(edit @fallbacks, @run.round.tick)
+  true
+}

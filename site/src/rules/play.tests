@@ -1,0 +1,161 @@
+import ./fixtures { exit, ring_copy, stray }
+import ./geometry { point }
+import ./layout { Layout }
+import ./levels { levels }
+import ./outcome { outcome_of }
+import ./round { longest_wait }
+
+const corner: List<Point> = [point(900, 690), point(930, 690)]
+
+// This one begins on The Ring's mill, and leads its ants away from the nest.
+const astray: List<Point> = [point(318, 301), point(420, 200)]
+
+fn draw(edit play: Play, points: [Point]) {
+  if play.begin_stroke(points[0]) { play.extend_stroke(points[1]) }
+}
+
+fn run_to(edit play: Play, tick: Int) {
+  while play.run.round.tick < tick and not play.run.round.is_over() { play.advance() }
+}
+
+// The ants home, the tick and the stars, once the round has ended.
+fn ending(edit play: Play) -> (Int, Int, Int) {
+  while not play.run.round.is_over() { play.advance() }
+  (play.run.round.world.home, play.run.round.tick, outcome_of(play.run.round).stars())
+}
+
+// The plain way to get a round with just some dabs, from its very start.
+fn replayed(level: Level, dabs: [Dab], tick: Int) -> Run {
+  var replay = Play.replay(level, dabs)
+  run_to(edit replay, tick)
+  replay.run
+}
+
+test "once the only stroke is taken back, the clock waits for a first stroke again" {
+  var play = Play(levels[0])
+  expect not play.take_back()
+  draw(edit play, stray)
+  expect play.take_back() and play == Play(levels[0])
+  run_to(edit play, 60)
+  expect play.run.round.ticks_left() == 45 * 30
+  draw(edit play, exit)
+  expect ending(edit play) == (150, 553, 3)
+}
+
+test "a drop that's taken back counts as spare, and an ended round keeps its strokes" {
+  var play = Play(levels[0])
+  for points in [exit, stray, corner] { draw(edit play, points) }
+  var untouched = copy play
+  expect play.take_back() and play.run.round.drops_left() == 1
+  expect ending(edit play) == (150, 482, 3) and ending(edit untouched) == (150, 482, 2)
+  expect not play.take_back()
+}
+
+test "a slip at tick 60 that's taken back at tick 90 leaves no trace" {
+  var play = Play(levels[0])
+  draw(edit play, exit)
+  dabs = copy play.run.round.dabs
+  run_to(edit play, 60)
+  draw(edit play, stray)
+  run_to(edit play, 90)
+  expect play.take_back() and play.run == replayed(levels[0], dabs, 90)
+  expect play.run.round.drops_left() == 2 and ending(edit play) == (150, 482, 3)
+}
+
+test "on a level with one drop, it can be spent again" {
+  var play = Play(Layout { ..ring_copy(), drops: 1 }.level("One drop"))
+  draw(edit play, stray)
+  expect play.take_back()
+  draw(edit play, exit)
+  expect ending(edit play) == (150, 482, 2)
+}
+
+test "ants that a slip led astray are put where they would have been, even with others home" {
+  var play = Play(levels[0])
+  draw(edit play, exit)
+  dabs = copy play.run.round.dabs
+  run_to(edit play, 250)
+  draw(edit play, astray)
+  run_to(edit play, 330)
+  without = replayed(levels[0], dabs, 330)
+  expect play.run.round.world.home > 0
+    and play.run.round.world.marching != without.round.world.marching
+  expect play.take_back() and play.run == without
+  expect ending(edit play) == (150, 482, 3)
+}
+
+test "a stroke can be taken back until the very tick at which it brings an ant home" {
+  var play = Play(levels[0])
+  draw(edit play, exit)
+  while play.run.round.world.home == 0 {
+    expect play.can_take_back()
+    play.advance()
+  }
+
+  expect not play.take_back()
+
+  // A later slip can still go, and then it's the first stroke that stays.
+  draw(edit play, stray)
+  run_to(edit play, 300)
+  expect play.take_back() and not play.take_back() and play.run.round.drops_left() == 2
+}
+
+test "a round that would have been won by now without the slip ends when it's taken back" {
+  var play = Play(levels[0])
+  draw(edit play, exit)
+  run_to(edit play, 60)
+  draw(edit play, [point(318, 301), point(378, 241)])
+  run_to(edit play, 600)
+  expect play.take_back() and play.run.round.is_over() and ending(edit play) == (150, 482, 3)
+}
+
+test "with its only stroke taken back after 45 seconds, a round is one that nobody played" {
+  var play = Play(levels[0])
+  run_to(edit play, 1300)
+  draw(edit play, stray)
+  run_to(edit play, 1400)
+  expect play.take_back() and play.run.round.tick == longest_wait
+  expect play.run.round.is_over() and not play.run.round.has_begun()
+}
+
+test "a replay's strokes can't be taken back, or added to" {
+  var play = Play(levels[0])
+  draw(edit play, stray)
+  var replay = Play.replay(levels[0], play.run.round.dabs)
+  expect not replay.take_back() and not replay.begin_stroke(exit[0])
+  expect replay.run == play.run
+}
+
+type Aim = homeward | away | far
+type Move = begin(Aim) | extend(Aim) | pass(u8) | take_back
+type Moves = List<Move> where it.size <= 14
+
+fn points_of(aim: Aim) -> List<Point> {
+  match aim {
+    :homeward => exit
+    :away => astray
+    :far => stray
+  }
+}
+
+test "taking back agrees with replaying all but the last stroke from the start" (moves: Moves) {
+  set_time_limit(120s)
+  var play = Play(levels[0])
+  for move in moves {
+    round = copy play.run.round
+    match move {
+      :begin(aim) => draw(edit play, points_of(aim))
+      :extend(aim) => play.extend_stroke(points_of(aim)[1])
+      :pass(ticks) => run_to(edit play, round.tick + Int(ticks) % 100)
+      :take_back => {
+        var expected = copy play.run
+        if round.dabs.find_last_where(dab => dab.step == 0) is some(last) and not round.is_over() {
+          without = replayed(levels[0], round.dabs[..last], round.tick)
+          if without.round.world.home >= round.world.home { expected = without }
+        }
+
+        expect play.take_back() == (expected.round != round) and play.run == expected
+      }
+    }
+  }
+}
