@@ -1,14 +1,14 @@
 // The round that's on the screen, and the clock that drives it.
-import ./rules/geometry { Circle, Point }
+import ./rules/geometry { Point }
 import ./rules/level { Level }
 import ./rules/levels { LevelIndex, levels }
 import ./rules/made { Made }
 import ./rules/outcome { outcome_of }
-import ./rules/recording { is_early, lay_due }
+import ./rules/play { Play }
+import ./rules/recording { is_early }
 import ./rules/shelf { LevelId }
 import ./rules/stroke { Dab }
-import ./rules/round { Round, ticks_per_second }
-import ./rules/tracks { Tracks }
+import ./rules/round { ticks_per_second }
 import ./saved
 
 // A made level is held whole, since it may not be kept, or another tab may change it.
@@ -33,12 +33,11 @@ pub live made: Made? = match @choice {
 // This goes up each time that a level is opened.
 pub var openings = 0
 
-pub var round = Round(chosen_level())
-pub var tracks = Tracks(@round)
-pub var new_mills: List<Circle> = []
+var play = Play(chosen_level())
 
-// In a replay, this draws the strokes in place of the player.
-var script: List<Dab>? = none
+pub live round = @play.run.round
+pub live tracks = @play.run.tracks
+pub live new_mills = @play.run.new_mills
 
 // The part of a tick that has gone by since the last whole one.
 pub var spare_ticks = 0.0
@@ -54,7 +53,7 @@ pub var is_fast = false
 pub var shows_hint = @level_index == 0
 
 pub live is_finished = @round.is_over()
-pub live is_replay = @script is not none
+pub live is_replay = @play.script is not none
 pub live can_draw = not @is_replay and @round.drops_left() > 0
 pub live next_level = if @level_index is some(index) { LevelIndex.of(index + 1) } else { none }
 
@@ -91,11 +90,10 @@ fn open(chosen: Choice) {
   start_over()
 }
 
-pub fn start_over() {
-  @round = Round(chosen_level())
-  @tracks = Tracks(@round)
-  @new_mills = []
-  @script = none
+pub fn start_over() { start(Play(chosen_level())) }
+
+fn start(take fresh: Play) {
+  @play = fresh
   @is_paused = false
   @is_fast = false
   @attempt += 1
@@ -103,10 +101,8 @@ pub fn start_over() {
 
 // Replays some dabs on the level that's open.
 pub fn watch(take script: List<Dab>) {
-  start_over()
+  start(Play.replay(chosen_level(), script))
   @shows_hint = false
-  lay_due(script, edit @round)
-  @script = script
 }
 
 // Whoever begins a stroke is given this, and needs it to carry the stroke on.
@@ -120,7 +116,7 @@ fn latest_stroke() -> Stroke {
 pub fn is_latest(stroke: Stroke) -> Bool { stroke == latest_stroke() }
 
 pub fn begin_stroke(place: Point) -> Stroke? {
-  if not @can_draw or not @round.begin_stroke(place) { return none }
+  if not @play.begin_stroke(place) { return none }
 
   // On a made level, the ants may all be home before the first stroke.
   if @round.is_over() { finish() }
@@ -128,7 +124,7 @@ pub fn begin_stroke(place: Point) -> Stroke? {
 }
 
 pub fn extend_stroke(stroke: Stroke, target: Point) {
-  if is_latest(stroke) { @round.extend_stroke(target) }
+  if is_latest(stroke) { @play.extend_stroke(target) }
 }
 
 // A hidden tab gets no frames, so a longer gap than this many milliseconds counts as this one.
@@ -149,23 +145,19 @@ pub fn pass_time(milliseconds: F64) {
 // A replay hurries through the wait for its first stroke, a little at each frame.
 fn skip_ahead() {
   for _ in 0..60 {
-    if @script is some(script) and is_early(script, @round) { tick() } else { return }
+    if @play.script is some(script) and is_early(script, @round) { tick() } else { return }
   }
 }
 
 fn tick() {
-  @round.advance()
-  @tracks.record(@round)
-  if @script is some(script) { lay_due(script, edit @round) }
-  if @round.tick % ticks_per_second == 0 { @new_mills = @tracks.new_mills(@round) }
+  @play.advance()
   if @round.is_over() { finish() }
 }
 
 fn finish() {
   if not @round.has_begun() {
     // A mill drifts if it's left for long enough, so one that nobody has touched is set up again.
-    @round = Round(chosen_level())
-    @tracks = Tracks(@round)
+    @play = Play(chosen_level())
   } else if not @is_replay {
     record()
   }
