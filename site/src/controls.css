@@ -10,7 +10,12 @@ button[aria-pressed=true] { background: #17413d; color: #c9fff8 }
 kbd { margin-left: auto; opacity: 0.7 }
 
 @media (orientation: portrait), (max-width: 600px) {
-  .controls { grid-template-columns: repeat(4, 1fr); gap: 0.35rem }
+  .controls { grid-template-columns: repeat(5, auto); gap: 0.35rem }
   button { justify-content: center; gap: 0.3rem; padding: 0 }
   kbd { display: none }
+}
+
+/* All five stay in one row, so that Take back is in view whenever Pause is. */
+@media (max-width: 440px) {
+  button { flex-direction: column; gap: 0; font-size: 0.8rem }
 }

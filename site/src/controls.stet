@@ -5,10 +5,11 @@ import widgets/shortcuts { Command }
 import ./game
 import ./made_bar { MadeBar }
 
-type Control = pause | fast | restart | hint
+type Control = pause | take_back | fast | restart | hint
 
 const commands: List<Command<Control>> = [
   Command { id: :pause, label: "Pause", keys: "p" },
+  Command { id: :take_back, label: "Take back", keys: "z" },
   Command { id: :fast, label: "Fast", keys: "f" },
   Command { id: :restart, label: "Restart", keys: "r" },
   Command { id: :hint, label: "Hint", keys: "h" },
@@ -23,6 +24,7 @@ pub fn press_key(event: KeyEvent) {
 fn run(control: Control) {
   match control {
     :pause => game.toggle_pause()
+    :take_back => game.take_back()
     :fast => game.toggle_fast()
     :restart => game.start_over()
     :hint => game.toggle_hint()
@@ -32,21 +34,27 @@ fn run(control: Control) {
 pub view Controls() {
   <div class="controls">
     <Button control={:pause} icon={icons.pause} is_on={game.is_paused}/>
+    <Button control={:take_back} icon={icons.undo_2} is_usable={game.can_take_back}/>
     <Button control={:fast} icon={icons.fast_forward} is_on={game.is_fast}/>
     <Button control={:restart} icon={icons.rotate_ccw}/>
-    <Button control={:hint} icon={icons.lightbulb} is_on={game.shows_hint}/>
+    <Button
+      control={:hint}
+      icon={icons.lightbulb}
+      is_on={game.shows_hint}
+      is_usable={not game.hint.is_empty()}
+    />
     <MadeBar/>
   </div>
 }
 
-view Button(control: Control, icon: icons.Drawing, is_on: Bool? = none) {
+view Button(control: Control, icon: icons.Drawing, is_on: Bool? = none, is_usable: Bool = true) {
   command = commands.first_where(it => it.id == control) else return
 
   <button
     aria-label={command.label}
     aria-pressed={is_on}
     aria-keyshortcuts={command.keys}
-    disabled={control == :hint and game.hint.is_empty()}
+    disabled={not is_usable}
     on.click={run(control)}
   >
     <Icon name={icon}/>{command.label}<kbd>{command.keys.upper_ascii()}</kbd>

@@ -1,6 +1,6 @@
-import test_tabs { role, wait }
+import test_tabs { css, role, wait }
 
-import ./player { drag, draw_exit, figure, has_scent, open_game, scores }
+import ./player { drag, draw_exit, draw_slip, figure, has_scent, open_game, scores }
 
 with test_tabs
 
@@ -37,4 +37,49 @@ test "a hidden tab loses no time" {
   tab.show()
   wait(400ms)
   expect figure(tab, "time") == 45
+}
+
+test "Take back removes one stroke at each press, and leaves Pause and Fast as they were" {
+  (is_paused, is_fast) = (each(false, true), each(false, true))
+  tab = open_game()
+  for y in [420, 480] { drag(tab, [(600, y), (700, y)]) }
+  wait(1s)
+  if is_paused { tab.press("p") }
+  if is_fast { tab.press("f") }
+  tab.click("Take back")
+  expect scores(tab) == ["0", "150", "2", "44 s"]
+  expect has_scent(tab, 650, 420) and not has_scent(tab, 650, 480)
+  tab.click("Take back")
+  expect not has_scent(tab, 650, 420) and tab.is_disabled("Take back")
+  tab.press("z")
+  wait(2s)
+  expect scores(tab) == ["0", "150", "3", "45 s"]
+  expect tab.attribute("Pause", "aria-pressed") == "{is_paused}"
+  expect tab.attribute("Fast", "aria-pressed") == "{is_fast}"
+}
+
+test "Take back is greyed out after a restart, and while fewer ants would be home" {
+  tab = open_game()
+  draw_slip(tab)
+  tab.click("Restart")
+  expect tab.is_disabled("Take back")
+  draw_exit(tab)
+  expect tab.is_enabled("Take back")
+  wait(10s)
+  before = scores(tab)
+  tab.press("z")
+  expect figure(tab, "home") > 0 and scores(tab) == before and tab.is_disabled("Take back")
+}
+
+test "in any window, Take back is beside Pause, with all of its label" {
+  tab = open_game()
+  for (width, height) in [(320, 568), (390, 800), (441, 800), (568, 320), (800, 390), (1280, 800)] {
+    tab.resize(width, height)
+    wait(200ms)
+    (pause, back) = (tab.bounding_box("Pause"), tab.bounding_box("Take back"))
+    expect back.y == pause.y and back.height == pause.height
+    expect 0.0 < back.x - pause.x - pause.width < 10.0 and back.x + back.width < F64(width)
+    expect not tab.overflows_horizontally("Take back")
+    expect not tab.overflows_horizontally(css(".controls"))
+  }
 }

@@ -13,6 +13,13 @@ task put_away {
   cancel()
 }
 
+// The cursor stays where it is, ready for another try.
+task forget_start {
+  restart on game.take_backs
+
+  @start = none
+}
+
 pub fn cancel() {
   @place = none
   @start = none

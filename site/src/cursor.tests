@@ -39,3 +39,15 @@ test "a stroke that's canceled, or that ends where it starts, costs nothing" {
   tab.press("enter")
   expect figure(tab, "drops") == 3
 }
+
+test "a take back forgets a start that was marked, and leaves the cursor where it is" {
+  tab = open_game()
+  tab.click("Pause")
+  tab.focus(css("#ants"))
+  for key in ["enter", "right", "right", "enter", "enter", "down", "down", "z"] { tab.press(key) }
+  expect figure(tab, "drops") == 3
+
+  // This stroke goes from (360, 430) to (300, 430).
+  for key in ["enter", "left", "left", "left", "left", "enter"] { tab.press(key) }
+  expect figure(tab, "drops") == 2 and has_scent(tab, 330, 430) and not has_scent(tab, 345, 400)
+}

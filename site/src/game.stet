@@ -45,6 +45,9 @@ pub var spare_ticks = 0.0
 // This goes up each time that a round starts afresh.
 pub var attempt = 0
 
+// This goes up each time that a stroke is taken back.
+pub var take_backs = 0
+
 // The player can still draw while the round is paused.
 pub var is_paused = false
 pub var is_fast = false
@@ -55,6 +58,7 @@ pub var shows_hint = @level_index == 0
 pub live is_finished = @round.is_over()
 pub live is_replay = @play.script is not none
 pub live can_draw = not @is_replay and @round.drops_left() > 0
+pub live can_take_back = @play.can_take_back()
 pub live next_level = if @level_index is some(index) { LevelIndex.of(index + 1) } else { none }
 
 pub live hint: List<List<Point>> = match @choice {
@@ -106,13 +110,14 @@ pub fn watch(take script: List<Dab>) {
 }
 
 // Whoever begins a stroke is given this, and needs it to carry the stroke on.
-pub type Stroke { attempt: Int, drops_left: Int }
+pub type Stroke { attempt: Int, take_backs: Int, drops_left: Int }
 
 fn latest_stroke() -> Stroke {
-  Stroke { attempt: @attempt, drops_left: @round.drops_left() }
+  Stroke { attempt: @attempt, take_backs: @take_backs, drops_left: @round.drops_left() }
 }
 
-// A stroke is over once another has begun, or the round has started afresh.
+// A stroke is over once another has begun, any has been taken back, or the round has started
+// afresh.
 pub fn is_latest(stroke: Stroke) -> Bool { stroke == latest_stroke() }
 
 pub fn begin_stroke(place: Point) -> Stroke? {
@@ -125,6 +130,14 @@ pub fn begin_stroke(place: Point) -> Stroke? {
 
 pub fn extend_stroke(stroke: Stroke, target: Point) {
   if is_latest(stroke) { @play.extend_stroke(target) }
+}
+
+pub fn take_back() {
+  if not @play.take_back() { return }
+  @take_backs += 1
+
+  // Without that stroke, the ants may all be home by now, or the mill due to be set up again.
+  if @round.is_over() { finish() }
 }
 
 // A hidden tab gets no frames, so a longer gap than this many milliseconds counts as this one.

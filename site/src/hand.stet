@@ -13,9 +13,9 @@ var grip = Grip.lifted
 
 pub live is_drawing = @grip is :drawing(_, stroke) and game.is_latest(stroke)
 
-// A stroke doesn't carry over into the next attempt.
+// A drag doesn't carry over into the next attempt, or go on once a stroke has been taken back.
 task let_go {
-  restart on game.attempt, game.is_finished
+  restart on game.attempt, game.is_finished, game.take_backs
 
   @grip = :lifted
 }

@@ -1,6 +1,6 @@
 import test_tabs { BrowserTab, css, wait }
 
-import ./player { drag, figure, has_scent, open_game, pixel, point_to, scores }
+import ./player { drag, figure, has_scent, open_game, pause_at_start, pixel, point_to, scores }
 import ./rules/recording { from_code }
 
 with test_tabs
@@ -84,6 +84,39 @@ test "a drag doesn't carry on a stroke that the keyboard has drawn since" {
   for key in ["enter", "right", "right", "enter"] { tab.press_in(css("#ants"), key) }
   point_to(tab, 680, 420)
   expect figure(tab, "drops") == 1 and not has_scent(tab, 500, 409)
+}
+
+test "a stroke that's still being drawn is taken back, and the rest of its drag draws nothing" {
+  tab = open_game()
+  pause_at_start(tab)
+  point_to(tab, 15, 15)
+  tab.pointer_down()
+  point_to(tab, 35, 15)
+  expect figure(tab, "drops") == 2 and has_scent(tab, 25, 15)
+  tab.press("z")
+  point_to(tab, 100, 15)
+  tab.pointer_up()
+  expect figure(tab, "drops") == 3 and [25, 45, 65, 85].all(x => not has_scent(tab, x, 15))
+  drag(tab, [(15, 15), (100, 15)])
+  expect figure(tab, "drops") == 2 and has_scent(tab, 65, 15)
+}
+
+test "after a take back, a drag carries on neither an earlier stroke nor a later one" {
+  tab = open_game()
+  tab.click("Pause")
+  begin_with(tab, :mouse)
+
+  // Either way, as many drops are left as when the drag began.
+  if each(false, true) {
+    begin_with(tab, :keys)
+    tab.press("z")
+  } else {
+    tab.press("z")
+    begin_with(tab, :keys)
+  }
+
+  move_with(tab, :mouse, 700)
+  expect figure(tab, "drops") == 2 and not has_scent(tab, 660, 180) and not has_scent(tab, 461, 335)
 }
 
 type Tool = mouse | finger | keys

@@ -2,7 +2,7 @@
 import json
 import test_tabs { BrowserTab, css, open_blank_tab, wait }
 
-import ./player { color, drag, open_game }
+import ./player { color, drag, open_game, pause_at_start }
 import ./rules/made { Made }
 import ./rules/parcel { parcel_of }
 import ./rules/shelf { Shelf }
@@ -38,8 +38,7 @@ pub fn kept(tab: BrowserTab) -> List<Made> {
 
 // Draws one stroke at tick 0, and lets the round run to its end.
 pub fn play_stroke(tab: BrowserTab, points: [(Int, Int)] = [(318, 301), (520, 274)]) {
-  tab.click("Restart")
-  tab.click("Pause")
+  pause_at_start(tab)
   drag(tab, points)
   tab.click("Pause")
   run_to_end(tab)

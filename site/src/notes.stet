@@ -7,6 +7,9 @@ pub view Notes() {
         "Drag to draw. Each drop makes one short stroke, and the clock starts with the first."
       </li>
       <li>
+        "If a stroke slips, press Take back, or Z. You get its drop back, and the round goes on as if you had never drawn it. A stroke stays while fewer ants would be home without it."
+      </li>
+      <li>
         "Ants can't tell your scent from their own. They like strong trails and gentle turns."
       </li>
       <li>"By keyboard, tab to the field, move with the arrows, and press Enter at each end."</li>

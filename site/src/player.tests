@@ -34,6 +34,15 @@ pub fn drag(tab: BrowserTab, points: [(Int, Int)]) {
 // This stroke leaves the first level's mill for its nest.
 pub fn draw_exit(tab: BrowserTab) { drag(tab, [(318, 301), (520, 274)]) }
 
+// This one is far from any ant.
+pub fn draw_slip(tab: BrowserTab) { drag(tab, [(15, 15), (35, 15)]) }
+
+// Starts the round afresh, and pauses it before its first tick.
+pub fn pause_at_start(tab: BrowserTab) {
+  tab.click("Restart")
+  tab.click("Pause")
+}
+
 pub fn color(tab: BrowserTab, x: Int, y: Int) -> TestColor {
   tab.color_at(css(field), pixel(tab, x), pixel(tab, y))
 }
