@@ -24,6 +24,15 @@ with Game() as game:
     assert game.ask(figure("marching")) > 400, "too few ants are left to be a test"
     assert took < 11, f"ten of the round's seconds took {took:.1f}"
 
+    # Taking a stroke back has the round without the one before it catch up with the clock.
+    game.drag((15, 30), (60, 30))
+    game.wait_until(f"{figure('time')} <= 74")
+    start = time.monotonic()
+    game.press("z", 90)
+    game.wait_until(f"{figure('drops')} == 5")
+    took = time.monotonic() - start
+    assert took < 1, f"taking back a stroke from five seconds ago took {took:.1f}"
+
     # The editor paints the scenery afresh after each edit.
     start = time.monotonic()
     game.ask("document.querySelector('.made-bar button').click()")

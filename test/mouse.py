@@ -84,3 +84,15 @@ with Game() as game:
     move(game, (640, 420), 1)
     game.drag((500, 480), (600, 480))
     assert drops(game) == 1 and has_scent(game, 520, 480), "a new press carried an old stroke on"
+
+    # A click on Take back leaves the focus on a button that's greyed out, and the keys still work.
+    game.open()
+    game.drag((500, 480), (600, 480))
+    box = game.ask("document.querySelector('[aria-keyshortcuts=z]').getBoundingClientRect().toJSON()")
+    click = {"x": box["x"] + 20, "y": box["y"] + 20, "button": "left", "clickCount": 1}
+    for kind in ["mousePressed", "mouseReleased"]:
+        game.call("Input.dispatchMouseEvent", type=kind, **click)
+    assert drops(game) == 3, "the click took nothing back"
+    game.press("p", 80)
+    is_paused = game.ask("document.querySelector('[aria-keyshortcuts=p]').ariaPressed")
+    assert is_paused == "true", "P did nothing after a click on Take back"
