@@ -2,6 +2,7 @@
 import ./geometry { Point }
 import ./level { Level }
 import ./recording { lay_due }
+import ./round { Round }
 import ./run { Run }
 import ./stroke { Dab }
 
@@ -21,6 +22,11 @@ pub type Play {
       and strokes_in(fallback.round.dabs) == i
       and stops_before_a_stroke(fallback.round.dabs, @run.round.dabs)
   }
+  claim every later in 0..@fallbacks.size {
+    every earlier in 0..later {
+      @fallbacks[earlier].round.tick <= @fallbacks[later].round.tick
+    }
+  }
   claim if @fallbacks.last() is some(fallback) {
     fallback.round.tick == @run.round.tick or fallback.round.is_over()
   }
@@ -32,6 +38,15 @@ spec fn stops_before_a_stroke(kept: [Dab], all: [Dab]) -> Bool {
   kept.size < all.size and kept == all[..kept.size] and all[kept.size].step == 0
 }
 
+// Whether `other` has all of the round's strokes but the latest, on the same level. It's at the
+// same tick, unless it ended sooner.
+spec fn lacks_latest_stroke(other: Round, round: Round) -> Bool {
+  identical(other.level, round.level)
+    and stops_before_a_stroke(other.dabs, round.dabs)
+    and strokes_in(other.dabs) == strokes_in(round.dabs) - 1
+    and (other.tick == round.tick or (other.tick < round.tick and other.is_over()))
+}
+
 pub fn Play.new(level: Level) -> Play { Play { run: Run(level) } }
 
 pub fn Play.replay(level: Level, take script: List<Dab>) -> Play {
@@ -41,6 +56,15 @@ pub fn Play.replay(level: Level, take script: List<Dab>) -> Play {
 }
 
 pub fn Play.advance(edit self) {
+  // What's kept for taking back has no effect on the round.
+  claim if old @run.round.is_over() {
+    identical(self, old self)
+  } else {
+    @run.round.tick == old @run.round.tick + 1
+  }
+
+  claim if @script is none { @run.round.dabs == old @run.round.dabs }
+
   if @run.round.is_over() { return }
   @run.advance()
   if @script is some(script) { lay_due(script, edit @run.round) }
@@ -55,6 +79,14 @@ fn catch_up(edit fallbacks: List<Run>, tick: Int) {
 
 // Spends a drop. Returns false if there's none to spend, or if this is a replay.
 pub fn Play.begin_stroke(edit self, place: Point) -> Bool {
+  spec dab = Dab { tick: old @run.round.tick, place, step: 0 }
+  claim result == (@script is none and (old @run.round).may_lay(dab))
+  claim if result {
+    @run.round.dabs == old @run.round.dabs + [dab]
+  } else {
+    identical(self, old self)
+  }
+
   if @script is not none { return false }
   before = copy @run
   if not @run.round.begin_stroke(place) { return false }
@@ -66,6 +98,17 @@ pub fn Play.extend_stroke(edit self, target: Point) { @run.round.extend_stroke(t
 
 // The count of ants home never falls, so a stroke stays while fewer would be home without it.
 pub fn Play.can_take_back(self) -> Bool {
+  spec is_open = @script is none and not @run.round.is_over() and @run.round.dabs.size > 0
+  claim is_open or not result
+
+  // Otherwise it's refused only if a round without the stroke, at this moment or at its end, has
+  // fewer ants home.
+  claim if is_open and not result {
+    any other: Round {
+      lacks_latest_stroke(other, @run.round) and other.world.home < @run.round.world.home
+    }
+  }
+
   not @run.round.is_over()
     and @fallbacks.last() is some(fallback)
     and fallback.round.world.home >= @run.round.world.home
@@ -79,13 +122,8 @@ pub fn Play.take_back(edit self) -> Bool {
 
   // It gives back exactly one drop, and leaves the earlier strokes as they were drawn.
   claim if result {
-    @run.round.drops_left() == before.drops_left() + 1
-      and stops_before_a_stroke(@run.round.dabs, before.dabs)
+    @run.round.drops_left() == before.drops_left() + 1 and lacks_latest_stroke(@run.round, before)
   }
-
-  // It's the same level at the same moment, unless the round would have ended sooner.
-  claim identical(@run.round.level, before.level)
-  claim @run.round.tick == before.tick or (@run.round.tick < before.tick and @run.round.is_over())
 
   // The count never falls, an ended round stays ended, and a replay can't be tampered with.
   claim @run.round.world.home >= before.world.home
