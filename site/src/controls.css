@@ -10,7 +10,7 @@ button[aria-pressed=true] { background: #17413d; color: #c9fff8 }
 kbd { margin-left: auto; opacity: 0.7 }
 
 @media (orientation: portrait), (max-width: 600px) {
-  .controls { grid-template-columns: repeat(5, auto); gap: 0.35rem }
+  .controls { grid-template-columns: 5fr 7fr 5fr 6fr 5fr; gap: 0.35rem }
   button { justify-content: center; gap: 0.3rem; padding: 0 }
   kbd { display: none }
 }

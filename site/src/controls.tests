@@ -1,5 +1,6 @@
 import test_tabs { css, role, wait }
 
+import ./maker { edit_ring }
 import ./player { drag, draw_exit, draw_slip, figure, has_scent, open_game, scores }
 
 with test_tabs
@@ -72,14 +73,16 @@ test "Take back is greyed out after a restart, and while fewer ants would be hom
 }
 
 test "in any window, Take back is beside Pause, with all of its label" {
-  tab = open_game()
+  tab = if each(false, true) { edit_ring() } else { open_game() }
+  if tab.is_visible("Play") { tab.click("Play") }
   for (width, height) in [(320, 568), (390, 800), (441, 800), (568, 320), (800, 390), (1280, 800)] {
     tab.resize(width, height)
     wait(200ms)
     (pause, back) = (tab.bounding_box("Pause"), tab.bounding_box("Take back"))
     expect back.y == pause.y and back.height == pause.height
     expect 0.0 < back.x - pause.x - pause.width < 10.0 and back.x + back.width < F64(width)
-    expect not tab.overflows_horizontally("Take back")
-    expect not tab.overflows_horizontally(css(".controls"))
+    for label in ["Pause", "Take back", "Fast", "Restart", "Hint"] {
+      expect not tab.overflows_horizontally(label)
+    }
   }
 }
