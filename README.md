@@ -17,7 +17,8 @@ Chromium.
 **Should Take back ever lower the count of ants home?** The rules below say that the count never
 falls, and the ticket for Take back doesn't mention it. A stroke can't leave the replay while the
 ants that it brought home stay there. So the rule is kept, and the button is greyed out just while
-fewer ants would be home without the stroke. If the count may fall, that's one condition to remove.
+fewer ants would be home without the stroke. In a close race it can go grey and come back. If the
+count may fall, change `Play.can_take_back` and the claims beside it.
 
 ## How to play
 
@@ -53,7 +54,8 @@ before. Its drop comes back, and counts as spare. There's no redo.
   it turned are at once where they would have been, and it isn't in the picture, the replay, a link,
   or a made level's solution or hint. If they would all be home by now, the round ends.
 - The time that has passed stays spent, until every stroke has been taken back. Then the clock waits
-  for a first stroke again, and the mill counts as one that nobody has touched.
+  for a first stroke again, and the mill counts as one that nobody has touched. So it's set up again
+  once it has been going for 45 seconds in all, which may be at once.
 - A drag that's under way draws nothing more, and a start that was marked by keyboard is forgotten.
 - The button is greyed out when there's no stroke, in a replay, and while fewer ants would be home
   without the stroke. A round that has ended stays ended.
@@ -126,6 +128,11 @@ these rules at the right times, and draws what they say, is only tested.
 - **A stroke heads for the place that it's given.** Each dab is nearer to it than the last, and the
   stroke stops only within 8 units of it, at its 26th dab, at the field's edge or when the round
   ends. That this place is the one under the pointer is only tested.
+- **Taking back a stroke gives back exactly one drop, and leaves the earlier strokes as they were
+  drawn.** The ants and the scent are then just what those strokes give at the same tick, or at the
+  round's end if that would have come sooner, so a replay gets to the same round. No fewer ants are
+  home than before. It's refused only in a replay, after the end, with no stroke, or while fewer
+  would be home. That the picture's paths forget the stroke too is only tested.
 - **A round ends just when every ant is home or its time is up,** or after 45 seconds with no
   stroke. Nothing in it changes after that.
 - **Every ant is tracked.** Each call that records a fourth tick, from the first stroke on, adds
@@ -159,6 +166,7 @@ These are only tested:
 - A copy of each of the eight levels has the same pieces, drops, time and seed as its original.
 - A made level's link reads back as it was sent. Two samples are refused when cut short anywhere, or
   with any one character changed, and so are forgeries that break the editor's limits.
+- A drag that's under way at a take back draws nothing more, and Pause and Fast stay as they were.
 - The largest level plays at full speed, and its replay link is under 6,500 characters, besides the
   site's address.
 - On the page, a replay or a link ends as its round did, at another frame rate too, and earns no
@@ -172,8 +180,9 @@ These are only tested:
 ## The code
 
 - site/src/rules has the game, in whole numbers, with no vars or views. Start at round.stet, and go
-  down through world.stet to ant.stet and steering.stet. For made levels, start at layout.stet, and
-  go on to made.stet, shelf.stet ("My levels") and parcel.stet (their links).
+  down through world.stet to ant.stet and steering.stet. play.stet adds replays and taking back. For
+  made levels, start at layout.stet, and go on to made.stet, shelf.stet ("My levels") and
+  parcel.stet (their links).
 - site/src/draw paints the canvases.
 - site/src/game.stet has the page's state and its clock. hand.stet and cursor.stet turn input into
   strokes, and most of the files beside them are views.
@@ -191,4 +200,4 @@ for the levels, since an arrow key would throw away the round in play, and for t
 which have no panels. A dialog for the results would cover the picture. "My levels" is a short list
 with nothing to sort or filter, so it isn't an extra/data_table, and the editor's choices are plain
 text, so they aren't widgets/menus. extra/gestures is for panning and zooming, which the field
-doesn't do.
+doesn't do. Take back doesn't use extra/undo, which would put back an earlier moment, clock and all.

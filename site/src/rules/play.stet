@@ -56,7 +56,7 @@ pub fn Play.replay(level: Level, take script: List<Dab>) -> Play {
 }
 
 pub fn Play.advance(edit self) {
-  // What's kept for taking back has no effect on the round.
+  // Keeping the fallbacks up changes neither the round's clock nor the player's strokes.
   claim if old @run.round.is_over() {
     identical(self, old self)
   } else {
