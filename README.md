@@ -90,17 +90,18 @@ until the page is reloaded or another tab edits the level.
 ## Its rules
 
 These are proved, for every level and every way of playing. The proofs are about the code in
-site/src/rules, and cover calls that return. They stop where the page takes over: that it calls
-these rules at the right times, and draws what they say, is only tested.
+site/src/rules, and don't rule out a crash or a hang. What joins the rules together is only tested:
+that each is used at the right time, that a made level's round is set up from its pieces, and that
+the page shows and saves what the rules say.
 
 - **No ant is lost or made up.** The ants marching and the ants home always add up to the level's
   number, and no ant marches twice. An ant is counted home just when it steps into the nest, and the
-  count never falls.
+  count never falls during a round. It does go back to 0 when the mill is set up again.
 - **The same strokes at the same ticks give the same result.** A round's ants and scent are always
   what one function gives for its level, its dabs of scent and its tick.
-- **A replay gets to the very same round,** however late its strokes were drawn, and a link that's
-  made of a round reads back with the same level and dabs. That making the link never panics is only
-  tested.
+- **A replay gets to the very same round,** however late its strokes were drawn, if it lays each dab
+  at its tick. That the page's replay does so is only tested. A link to a round on one of the eight
+  levels reads back with the same level and dabs.
 - **Ants steer only by what's near them.** An ant, which carries its own seed, takes the same step
   in any two worlds whose scent and obstacles agree within 39 units of it each way. The field is 960
   by 720.
@@ -122,27 +123,30 @@ these rules at the right times, and draws what they say, is only tested.
 - **No ant stands on blocked ground,** and the ground is blocked just under the discs of a root or a
   puddle, and at the field's edge. That the discs follow a shape's curve is only tested. That no
   mill starts on blocked ground is checked each time a level is set up.
-- **Nobody draws more strokes than they have drops,** even by a forged link, and a stroke is at most
-  26 dabs, each close to the one before. Any other dab on the field is accepted while the round
-  lasts.
+- **A round never has more strokes than drops,** even by a forged link, and a stroke is at most 26
+  dabs, each close to the one before. Any other dab on the field is accepted while the round lasts.
 - **A stroke heads for the place that it's given.** Each dab is nearer to it than the last, and the
   stroke stops only within 8 units of it, at its 26th dab, at the field's edge or when the round
   ends. That this place is the one under the pointer is only tested.
 - **Taking back a stroke gives back exactly one drop, and leaves the earlier strokes as they were
   drawn.** The ants and the scent are then just what those strokes give at the same tick, or at the
-  round's end if that would have come sooner, so a replay gets to the same round. No fewer ants are
-  home than before. It's refused only in a replay, after the end, with no stroke, or while fewer
-  would be home. That the picture's paths forget the stroke too is only tested.
-- **A round ends just when every ant is home or its time is up,** or after 45 seconds with no
-  stroke. Nothing in it changes after that.
-- **Every ant is tracked.** Each call that records a fourth tick, from the first stroke on, adds
-  every marching ant's place to its own path, and nothing else. Painting the paths is only tested.
+  round's end if that would have come sooner, so a replay gets to the same round. That the picture's
+  paths forget the stroke too is only tested.
+- **Taking back a stroke leaves no fewer ants home.** It's refused only in a replay, after the end,
+  with no stroke, or while fewer would be home without the stroke. A round with no stroke ends at 45
+  seconds, so a lone stroke is later judged against the count at 45 seconds. Taking it back then
+  sets the mill up again, which the proof doesn't cover. Any ants that got home unaided are
+  marching again (see REVIEWS.md).
+- **A round with a stroke ends just when every ant is home or its time is up.** One with no stroke
+  ends after 45 seconds. Nothing in a round changes once it has ended.
+- **Every ant is tracked.** From the first stroke on, recording every fourth tick adds each marching
+  ant's place to its own path, and nothing else. That no such tick is missed is only tested.
 - **The stars are as "How to play" says,** each for its own goal, and recording a round never lowers
   a best result.
 - **Every made level that opens from a link can be won,** even if the link is forged: a round with
   just its solution's dabs ends with nine in ten home. That's checked each time a link is opened, by
-  playing the solution through, and it's proved that no link gets past the check. A level that's
-  already in "My levels" isn't checked again.
+  playing the solution through, and it's proved that no link skips the check. That a good link is
+  accepted is only tested. A level that's played from "My levels" isn't checked again.
 - **On a level that can be played,** no place in the nest or a band is under a root or a puddle or
   at the edge, and none is in two of them. That a level is never refused without such a reason, and
   that the right piece is marked, is only tested.
@@ -151,8 +155,9 @@ these rules at the right times, and draws what they say, is only tested.
   level that's already there adds nothing. That the eight levels' stars stay apart is only tested.
 - **A made level's solution is its maker's first round with the most stars,** once one gets nine in
   ten home, and only a finished round on the level as it stands counts. Until then it has no hint
-  and nothing to put in a link. A new name keeps the solution and the best result. That the editor's
-  other edits take them away, and that Undo brings them back, is only tested.
+  and nothing to put in a link. A new name keeps the solution and the best result. It's only tested
+  that "My levels" keeps them, that the hint shows the solution, that other edits take them away,
+  and that Undo brings them back.
 
 These are only tested:
 
