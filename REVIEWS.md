@@ -55,3 +55,72 @@ I saw each of these. README.md allows them, or doesn't say.
 - **On a touch screen, a stroke can't be taken back while it's being drawn.** With one finger
   drawing, a second finger's tap on Take back does nothing. It works once the first is lifted.
 - **The round runs on under "My levels",** and can end there.
+
+## 2027-01-09, a second look, at 9be035b
+
+I read all of the code but the tests and proof steps, and tried the built site in Chromium where the
+review above didn't.
+
+- Links that open side by side, a reset of the browser's graphics, the Back button, storage that's
+  blocked or cut short, deleting a level while another waits behind it, and double clicks on eight
+  buttons of "My levels", its question and Edit, at four sizes of window.
+- 200 forged links with a good checksum. 143 were refused with a message, and nothing was kept. Each
+  of the other 57 played to its end, and its solution won.
+- The rules as JavaScript: their 117 tests pass, and the ten sample links end with the right count.
+- Each size and turning of mill, left alone for up to 133 seconds. None was called a new mill.
+- Saving the picture and opening the link under eight odd names. All worked.
+
+I found four bugs. The first loses saved work, and the last two are small.
+
+### Bugs
+
+**1. Opening a level's link erases what another tab saves while it loads.**
+
+- Input: win two made levels, and copy their links. In a browser that has nothing saved, open both
+  at once in two tabs, as "Open all" does for bookmarks. Close them, and open My levels.
+- Right: both are there. README.md says that a link's level goes in "My levels", and that receiving
+  one "changes no other".
+- Seen: only one is there, in 10 of 10 tries, and no tab says that its level isn't kept. Of five
+  links, one was kept. Two links 0.3 s apart lost one in 2 of 10 tries, and 0.6 s apart in none.
+- The player's own work goes too. Play a copy of The Ring with the stroke from (318, 301) to
+  (520, 274) at tick 0. Half a second before it ends, open the link in rules/largest_link.txt in a
+  background tab. The three stars are saved, and then they and the solution are gone (3 of 3 tries).
+  A mill that's added in the editor up to 1.2 s after that link is opened vanishes too, and Undo is
+  greyed out. With a link to a copy of The Ring, that time is 0.2 s.
+
+**2. After the browser resets its graphics, the ants and the ground are invisible.**
+
+- Input: open Rain Pools, and have Chromium restart its GPU process, as it does after a fault in a
+  graphics driver. I sent DevTools' `Browser.crashGpuProcess`, to a Chromium that had
+  `--use-gl=angle --use-angle=swiftshader --enable-unsafe-swiftshader --ignore-gpu-blocklist
+  --enable-gpu-rasterization`. Both canvases got `contextlost`, and then `contextrestored`.
+- Right: the field is drawn again, since the game can't be played unseen.
+- Seen: there are no ants, roots, puddles or nest, only the scent and the signs on black, with no
+  message. Restart doesn't mend it. Another level has its ground, but still no ants. At the results,
+  the picture of the trails goes blank, and there Try again does bring the ants back.
+
+**3. Deleting one level can bring up an old version of another, where a win isn't kept.**
+
+- Input: choose My levels, Copy this level, Play and Edit, and set 2 drops. Choose My levels and New
+  level. In My levels, delete "My level", and close the list. The Ring's copy is now on screen.
+  Restart, and draw the stroke from bug 1.
+- Right: the round has 2 drops, as the level does, and the win is kept.
+- Seen: it has 3 drops. All 150 get home, and "Watch solution" and "Copy level link" are offered,
+  with no word that anything is amiss. My levels says "Not won yet", with no stars.
+
+**4. A made level's hint drops a stroke that hasn't been drawn.**
+
+- Input: win a copy of The Ring with two strokes at tick 0, from (318, 301) to (420, 287), and from
+  (325, 300) to (520, 274). Press Try again, and Hint, which shows both. Trace the first.
+- Right: the second still shows, since it's part of the solution and there are 2 drops left.
+- Seen: both are gone, though Hint is still on. So a solution that goes over a trail again, or
+  forks from one spot, can't be traced.
+
+### For the owner to decide
+
+- **If the saved "My levels" can't be read, the page gives no warning.** I cut 40 characters off
+  its text. The next link that I opened replaced all five levels. The old text stays in storage, as
+  `ant-mill.levels.unread`, but the page has no way to get at it.
+- **Delete, pressed during a mouse drag in the editor, removes the piece that was clicked before.**
+  On a copy of The Ring, click the top root, start to drag the puddle, and press Delete. The root
+  goes, though the field highlights only the puddle. The panel does still say "Root 1".
