@@ -94,16 +94,34 @@ class Game:
 
     def open(self, first_script="", query=""):
         """Opens the page as a new visitor, who has nothing saved and hasn't pressed anything."""
+        self.become_new_visitor()
+        self.add_tab(first_script)
+        self.visit(query)
+        self.wait_for_field()
+
+    def become_new_visitor(self):
         self.session = None
         if self.visitor:
             self.call("Target.disposeBrowserContext", browserContextId=self.visitor)
         self.visitor = self.call("Target.createBrowserContext")["browserContextId"]
-        tab = self.call("Target.createTarget", url="about:blank", browserContextId=self.visitor)
+
+    def add_tab(self, first_script=""):
+        """Turns to a new, blank tab. To turn back to it later, set `session` to what this returns."""
+        self.session = None
+        tab = self.call(
+            "Target.createTarget", url="about:blank", browserContextId=self.visitor, newWindow=True
+        )
         self.session = self.call("Target.attachToTarget", **tab, flatten=True)["sessionId"]
         self.call("Page.enable")
         self.call("Page.addScriptToEvaluateOnNewDocument", source=first_script)
+        return self.session
+
+    def visit(self, query=""):
+        """This doesn't wait for the page to load."""
         self.call("Page.navigate", url=f"http://127.0.0.1:{self.server.server_port}/{query}")
-        self.wait_until("document.querySelector('#ants')?.width > 300")
+
+    def wait_for_field(self):
+        self.wait_until("document.querySelector('#ants, #plan')?.width > 300")
 
     def ask(self, expression):
         answer = self.call(
@@ -116,13 +134,22 @@ class Game:
         while not self.ask(condition):
             time.sleep(0.05)
 
+    def texts(self, selector):
+        return self.ask(f"[...document.querySelectorAll('{selector}')].map(it => it.textContent)")
+
+    def click(self, label):
+        button = f"""[...document.querySelectorAll('button:enabled')]
+          .findLast(it => (it.ariaLabel ?? it.textContent) == {json.dumps(label)})"""
+        self.wait_until(f"!!{button}")
+        self.ask(f"{button}.click()")
+
     def press(self, key, key_code):
         for kind in ["rawKeyDown", "keyUp"]:
             self.call("Input.dispatchKeyEvent", type=kind, key=key, windowsVirtualKeyCode=key_code)
 
     def mouse(self, kind, place, button="none", buttons=0):
         """`buttons` adds up those that are down afterward: 1 is left, 2 right and 4 middle."""
-        box = self.ask("document.querySelector('#ants').getBoundingClientRect().toJSON()")
+        box = self.ask("document.querySelector('#ants, #plan').getBoundingClientRect().toJSON()")
         scale = box["width"] / 960
         x, y = box["x"] + place[0] * scale, box["y"] + place[1] * scale
         self.call("Input.dispatchMouseEvent", type=kind, x=x, y=y, button=button, buttons=buttons)

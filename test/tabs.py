@@ -1,0 +1,99 @@
+#!/usr/bin/env -S python3 -B
+"""Real tabs run side by side, and a busy one doesn't see what the others save. A page test's don't."""
+import pathlib
+import time
+
+from chromium import Game
+
+LARGEST = "?level=" + pathlib.Path("site/src/rules/largest_link.txt").read_text().strip()
+CATCH_LINKS = "navigator.clipboard.writeText = async text => { window.copied = text }"
+
+
+def edit_a_copy(game):
+    game.click("My levels")
+    game.click("Copy this level")
+    game.wait_until("document.querySelector('#plan')?.width > 300")
+
+
+def links_to_won_copies(game, names):
+    game.open(CATCH_LINKS)
+    edit_a_copy(game)
+    game.click("Play")
+    game.wait_until("document.querySelector('#ants')?.width > 300")
+    game.press("r", 82)
+    game.press("p", 80)
+    game.drag((318, 301), (520, 274))
+    game.press("p", 80)
+    game.press("f", 70)
+    game.wait_until("!!document.querySelector('#trails')")
+    game.click("Edit")
+    links = []
+    for name in names:
+        game.ask("document.querySelector('.settings input').select()")
+        game.call("Input.insertText", text=name)
+        game.ask("copied = null")
+        game.click("Copy level link")
+        game.wait_until("copied")
+        links.append(game.ask("new URL(copied).search"))
+    return links
+
+
+def open_at_once(game, links):
+    tabs = [game.add_tab() for _ in links]
+    for game.session, link in zip(tabs, links):
+        game.visit(link)
+    for game.session in tabs:
+        game.wait_for_field()
+    return tabs
+
+
+def listed(game):
+    """Each level's name and standing, as a tab that's opened now has them."""
+    game.add_tab()
+    game.visit()
+    game.click("My levels")
+    game.wait_until("!!document.querySelector('dialog')")
+    return sorted(zip(game.texts(".about strong"), game.texts(".standing")))
+
+
+def mills(game):
+    """The editor doesn't count them, so this tries to select each of the copy's two."""
+    game.click("Move")
+    labels = []
+    for place in [(330, 400), (700, 560)]:
+        game.drag(place, place)
+        labels += game.texts("#selected")
+    return labels
+
+
+with Game() as game:
+    one, two = links_to_won_copies(game, ["One", "Two"])
+    for _ in range(3):
+        game.become_new_visitor()
+        open_at_once(game, [one, two])
+        assert (rows := listed(game)) == [("One", "Received"), ("Two", "Received")], rows
+
+        game.become_new_visitor()
+        tabs = open_at_once(game, [one, one])
+        assert (rows := listed(game)) == [("One", "Received")], rows
+        for game.session in tabs:
+            assert game.texts(".made-bar p") == [], "a tab says that its level isn't kept"
+
+    for delay in [0.2, 0.6]:
+        game.open()
+        editor = game.session
+        edit_a_copy(game)
+        game.click("Mill")
+        loading = game.add_tab()
+        game.visit(LARGEST)
+        time.sleep(delay)
+        game.session = editor
+        game.drag((700, 560), (700, 560))
+        game.session = loading
+        game.wait_for_field()
+        assert [name for name, _ in listed(game)] == ["The Ring", "🐜" * 30]
+
+        game.session = editor
+        assert mills(game) == ["Mill 1 at (330, 400)", "Mill 2 at (700, 560)"], "the mill has gone"
+        game.click("Undo")
+        assert mills(game) == ["Mill 1 at (330, 400)"], "Undo didn't remove the mill"
