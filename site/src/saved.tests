@@ -1,7 +1,8 @@
 import test_tabs { BrowserTab, css, wait }
 
-import ./maker { kept }
+import ./maker { kept, link_to, open_in, play_stroke, run_to_end }
 import ./player { drag, draw_exit, open_game }
+import ./rules/fixtures { ring_copy, won_ring }
 
 with test_tabs
 
@@ -57,4 +58,108 @@ test "stars that were saved before there were made levels stay with the eight, a
   tab.click("Delete The Ring")
   tab.click("Delete")
   expect tab.stored(:local, "ant-mill.progress") == earlier
+}
+
+// Each way to save something. No two are about the same level, except that one link comes twice.
+type Deed = win_first | win_second | win | rename | make | receive | receive_too | other | delete
+
+fn carry_out(tab: BrowserTab, deed: Deed) {
+  match deed {
+    :win_first => play_stroke(tab)
+    :win_second => {
+      tab.click("Level 2, Round the Root")
+      drag(tab, [(215, 499), (415, 530)])
+      drag(tab, [(450, 533), (520, 525), (580, 495), (625, 447)])
+      run_to_end(tab)
+    }
+    :win => {
+      click_all(tab, ["My levels", "Play Old 0"])
+      play_stroke(tab)
+    }
+    :rename => {
+      click_all(tab, ["My levels", "Edit Old 1"])
+      tab.type("Name", "Renamed")
+    }
+    :make => click_all(tab, ["My levels", "New level"])
+    :receive | :receive_too => tab.visit(link_to(Made { ..won_ring(), name: "One" }))
+    :other => tab.visit(link_to(Made { ..won_ring(), name: "Two" }))
+    :delete => click_all(tab, ["My levels", "Delete Old 2", "Delete"])
+  }
+
+  wait(400ms)
+}
+
+fn click_all(tab: BrowserTab, labels: [Str]) {
+  for label in labels { tab.click(label) }
+}
+
+// The eight levels' stars, and each row of "My levels" with its stars.
+data Holdings { stars: List<Int>, rows: List<(Text, Int)> }
+
+fn holdings(tab: BrowserTab) -> Holdings {
+  names = tab.texts(css(".about strong"))
+  won = List.filled_by(names.size, i => tab.texts(css(".list li:nth-child({i + 1}) b")).join(""))
+  Holdings {
+    stars: stars(tab),
+    rows: List.filled_by(names.size, i => (copy names[i], won[i].char_count())),
+  }
+}
+
+// What a deed does when it has the browser to itself.
+fn Holdings.apply(edit self, deed: Deed) {
+  match deed {
+    :win_first => @stars[0] = 3
+    :win_second => @stars[1] = 3
+    :win => @rows[0].1 = 3
+    :rename => @rows[1].0 = "Renamed"
+    :make => @add("My level")
+    :receive | :receive_too => @add("One")
+    :other => @add("Two")
+    :delete => _ = @rows.remove(2)
+  }
+}
+
+fn Holdings.add(edit self, name: Text) {
+  if @rows.size < 20 and not @rows.has((name, 0)) { @rows.push((copy name, 0)) }
+}
+
+fn storage_of(tab: BrowserTab) -> Map<Text, Text?> {
+  Map.of(tab.stored_keys(:local), key => (copy key, tab.stored(:local, key)))
+}
+
+// The keys that a deed writes or removes. It's done in a browser of its own, so it sees no other.
+fn writes_of(deed: Deed, levels: [Made]) -> Map<Text, Text?> {
+  tab = open_in("{deed.name} with {levels.size}", "/", levels: levels)
+  before = storage_of(tab)
+  carry_out(tab, deed)
+  var writes = storage_of(tab)
+  for key, _ in before { writes[key] = tab.stored(:local, key) }
+  writes.retain((key, text) => before.get(key) != some(text))
+  tab.close()
+  writes
+}
+
+test "whatever two tabs save without seeing each other, it's as if they had taken turns" {
+  set_time_limit(300s)
+  levels = List.filled_by(each(3, 19), i => Made { name: "Old {i}", layout: ring_copy() })
+  writes = Deed.all.map(deed => writes_of(deed, levels))
+  tab = open_in("both", "/", levels: levels)
+  tab.click("My levels")
+  (stored, start) = (storage_of(tab), holdings(tab))
+  for later in 0..writes.size {
+    for earlier in 0..later {
+      var expected = copy start
+      for i in [earlier, later] { expected.apply(Deed.all[i]) }
+
+      // Either tab's writes may be the last to land.
+      for order in [[earlier, later], [later, earlier]] {
+        for i in order {
+          for key, text in writes[i] { tab.store(:local, key, text) }
+        }
+
+        expect holdings(tab) == expected
+        for key, _ in storage_of(tab) { tab.store(:local, key, stored.get(key) else none) }
+      }
+    }
+  }
 }
