@@ -87,6 +87,18 @@ until the page is reloaded or another tab edits the level.
 - A received level always keeps its maker's solution, and editing it makes a copy.
 - A nest that's very near a mill can draw its ants home unaided. The round still needs one stroke.
 
+## Several tabs
+
+What one tab saves never erases what another saves on another level, whichever finishes first. That
+goes for "My levels" and for the eight levels' stars. Opening a link saves over no level at all.
+
+- **If two tabs change the same level at the same instant, either change may stand.** An instant is
+  the time that a tab takes to hear of another's save. That's a few milliseconds, unless it's busy.
+- If tabs add levels at once, the earliest take the places that are left, and a link's level is
+  listed once. A tab whose level isn't kept says so.
+- Levels and stars that an earlier version of the game saved still open. That version doesn't see
+  what this one saves.
+
 ## Its rules
 
 These are proved, for every level and every way of playing. The proofs are about the code in
@@ -153,6 +165,11 @@ the page shows and saves what the rules say.
 - **Adding, receiving, editing, playing or deleting one of "My levels" changes no other,** whatever
   their names. There are never more than 20, one is turned away only when there are 20, and a link's
   level that's already there adds nothing. That the eight levels' stars stay apart is only tested.
+- **Of the levels that tabs have saved, none is left out of "My levels" for one with a later
+  number,** and no received level is listed twice. One is left out only if 20 earlier ones are
+  listed, or the same received level is. That numbers follow the clock, and that a save touches only
+  its own level's key, is only tested. Chance keeps apart two numbers from the same millisecond, and
+  fails once in a million times.
 - **A made level's solution is its maker's first round with the most stars,** once one gets nine in
   ten home, and only a finished round on the level as it stands counts. Until then it has no hint
   and nothing to put in a link. A new name keeps the solution and the best result. It's only tested
@@ -161,6 +178,8 @@ the page shows and saves what the rules say.
 
 These are only tested:
 
+- Two tabs that save without seeing each other leave what they would have by taking turns. That's
+  tried on every pair of nine deeds, with 3 levels kept and with 19, and on links in real tabs.
 - A stroke along the march empties a mill where one across or against it doesn't, and each level's
   mills hold together when left alone.
 - Each hint earns three stars when it's drawn exactly, at once. The ants are chaotic, so at other
@@ -191,6 +210,7 @@ These are only tested:
 - site/src/draw paints the canvases.
 - site/src/game.stet has the page's state and its clock. hand.stet and cursor.stet turn input into
   strokes, and most of the files beside them are views.
+- site/src/saved.stet has what's kept, with a key in the browser's storage for each level.
 - site/src/editor is the editor. draft.stet has its level and Undo, and tools.stet its input.
 - test has scripts that play the built site in Chromium, for what a page test can't hear or do.
 
@@ -206,3 +226,5 @@ which have no panels. A dialog for the results would cover the picture. "My leve
 with nothing to sort or filter, so it isn't an extra/data_table, and the editor's choices are plain
 text, so they aren't widgets/menus. extra/gestures is for panning and zooming, which the field
 doesn't do. Take back doesn't use extra/undo, which would put back an earlier moment, clock and all.
+keyed.stet stands in for `storage.records`, which loads and saves a moment late. The page needs the
+stars to choose its first level, and an edit shouldn't hold up closing the tab.

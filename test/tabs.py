@@ -67,7 +67,7 @@ def mills(game):
 
 
 with Game() as game:
-    one, two = links_to_won_copies(game, ["One", "Two"])
+    one, two, *others = links_to_won_copies(game, ["One", "Two", "Three", "Four", "Five"])
     for _ in range(3):
         game.become_new_visitor()
         open_at_once(game, [one, two])
@@ -78,6 +78,17 @@ with Game() as game:
         assert (rows := listed(game)) == [("One", "Received")], rows
         for game.session in tabs:
             assert game.texts(".made-bar p") == [], "a tab says that its level isn't kept"
+
+    # Five links race for the last two places, and just the tabs that lose say so.
+    game.open()
+    for _ in range(18):
+        edit_a_copy(game)
+    tabs = open_at_once(game, [one, two, *others])
+    rows = listed(game)
+    assert len(rows) == 20 and rows.count(("The Ring", "Not won yet")) == 18, rows
+    for game.session in tabs:
+        is_listed = (game.texts("#level")[0], "Received") in rows
+        assert ("isn't kept" in game.texts(".made-bar")[0]) != is_listed, "a tab is mistaken"
 
     for delay in [0.2, 0.6]:
         game.open()

@@ -19,14 +19,17 @@ var choice = Choice.built_in(first_unwon_level())
 pub live level_index: LevelIndex? = if @choice is :built_in(index) { index } else { none }
 
 pub live kept_id: LevelId? = match @choice {
+  :built_in(_) => none
   :custom(_, some(id)) if saved.my_levels.levels.has(id) => id
-  else => none
+  // Another tab may have opened the same link, and been the one to keep it.
+  :custom(held, _) => saved.my_levels.twin_of(held)
 }
+
+live kept: Made? = if @kept_id is some(id) { saved.my_levels.levels.get(id) } else { none }
 
 pub live made: Made? = match @choice {
   :built_in(_) => none
-  :custom(held, some(id))
-    if saved.my_levels.levels.get(id) is some(kept) and kept.layout == held.layout => kept
+  :custom(held, _) if @kept is some(kept) and kept.layout == held.layout => kept
   :custom(held, _) => held
 }
 

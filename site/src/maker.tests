@@ -1,17 +1,17 @@
 // What the tests of made levels do with the page.
-import json
+import json { Json }
 import test_tabs { BrowserTab, css, open_blank_tab, wait }
 
 import ./player { color, drag, open_game, pause_at_start }
 import ./rules/made { Made }
 import ./rules/parcel { parcel_of }
-import ./rules/shelf { Shelf }
+import ./rules/shelf { Entry, Shelf }
 
 pub fn link_to(made: Made) -> Text {
   "/?level={parcel_of(made, none)?.code() else panic("it hasn't been won")}"
 }
 
-// Opens a link in a browser of its own, which has these levels already.
+// Opens a link in a browser of its own, which has these levels from an earlier version.
 pub fn open_in(browser: Str, link: Str, levels: [Made] = []) -> BrowserTab {
   var shelf = Shelf()
   for level in levels { _ = shelf.add(level) }
@@ -32,8 +32,26 @@ pub fn edit_ring() -> BrowserTab {
 }
 
 pub fn kept(tab: BrowserTab) -> List<Made> {
-  text = tab.stored(:local, "ant-mill.levels") else return []
-  json.try_decode<Shelf>(text)?.levels.values() else panic("what's kept can't be read")
+  var levels = (read_key<Shelf>(tab, "ant-mill.levels") else Shelf()).levels
+  for key in tab.stored_keys(:local) {
+    id = key.strip_prefix("ant-mill.level/")?.to_int() else continue
+    if read_key<Entry>(tab, key)?.level is some(level) {
+      levels[id] = level
+    } else {
+      _ = levels.swap_remove(id)
+    }
+  }
+
+  levels.keys().sorted().map(id => levels[id])
+}
+
+// Saves a level as another tab would. With a low number, that tab was the first.
+pub fn keep_elsewhere(tab: BrowserTab, id: Int, level: Made) {
+  tab.store(:local, "ant-mill.level/{id}", json.encode(Entry { level }))
+}
+
+fn read_key<T: Json + Owned>(tab: BrowserTab, key: Str) -> T? {
+  json.try_decode<T>(try tab.stored(:local, key)) else panic("{key} can't be read")
 }
 
 // Draws one stroke at tick 0, and lets the round run to its end.

@@ -1,32 +1,82 @@
-// What lasts from one visit to the next.
+// What lasts from one visit to the next. A tab may not have seen what the others have just saved,
+// so each level has a key of its own, and a tab only writes the keys of the levels that it changes.
 import storage
 
+import ./keyed { keyed }
 import ./rules/level { Level }
 import ./rules/made { Made }
 import ./rules/outcome { Outcome }
 import ./rules/progress { Best, Progress }
 import ./rules/round { Round }
-import ./rules/shelf { LevelId, Shelf }
+import ./rules/shelf { Entry, LevelId, Shelf, spread }
 
-live progress = storage.slot("ant-mill.progress", Progress {})
+// Earlier versions of the game saved everything in these two, which are now only read.
+live old_progress = storage.slot("ant-mill.progress", Progress {})
+live old_shelf = storage.slot("ant-mill.levels", Shelf())
 
-pub fn best(level: Level) -> Best { @progress.value.best(level.name) }
+live bests = keyed<Best>("ant-mill.best/")
 
-pub fn record(level: Level, outcome: Outcome) {
-  latest = Best { stars: outcome.stars(), home: outcome.home }
-  @progress.change(it => it.record(level.name, latest))
+live progress: Progress = {
+  var all = copy @old_progress.value
+  for name, it in @bests.all { all.record(name, it) }
+  all
 }
 
-live kept = storage.slot("ant-mill.levels", Shelf())
+pub fn best(level: Level) -> Best { @progress.best(level.name) }
 
-pub live my_levels: Shelf = @kept.value
+pub fn record(level: Level, outcome: Outcome) {
+  @bests.read_again()
+  var after = copy @progress
+  after.record(level.name, Best { stars: outcome.stars(), home: outcome.home })
+  if after.best(level.name) != best(level) { @bests.set(level.name, after.best(level.name)) }
+}
 
-pub fn receive(level: Made) -> LevelId? { @kept.change(it => it.receive(level)) }
+live entries = keyed<Entry>("ant-mill.level/")
 
-pub fn record_made(id: LevelId, round: Round) { @kept.change(it => it.record(id, round)) }
+live all_levels: Map<LevelId, Made> = {
+  var all = copy @old_shelf.value.levels
+  for name, entry in @entries.all {
+    id = name.to_int() else continue
+    if entry.level is some(level) { all[id] = level } else { _ = all.swap_remove(id) }
+  }
 
-pub fn remove(id: LevelId) { @kept.change(it => it.remove(id)) }
+  all
+}
 
-pub fn add(level: Made) -> LevelId? { @kept.change(it => it.add(level)) }
+pub live my_levels = Shelf.gather(@all_levels)
 
-pub fn revise(id: LevelId, version: Made) { @kept.change(it => it.revise(id, version)) }
+// These were saved at the same time as another level, which took the last place or is the same.
+pub live turned_away: List<LevelId> = @all_levels.keys().filter(id => not @my_levels.levels.has(id))
+
+pub fn receive(level: Made) -> LevelId? { change(it => it.receive(level)) }
+
+pub fn record_made(id: LevelId, round: Round) { change(it => it.record(id, round)) }
+
+pub fn add(level: Made) -> LevelId? { change(it => it.add(level)) }
+
+pub fn revise(id: LevelId, version: Made) { change(it => it.revise(id, version)) }
+
+pub fn remove(id: LevelId) {
+  @entries.read_again()
+
+  // A level that was turned away would otherwise come up in this one's place.
+  for other in copy @turned_away { erase(other) }
+  erase(id)
+}
+
+fn change<R: Owned>(make_change: pure fn(edit Shelf) -> R) -> R {
+  @entries.read_again()
+  before = copy @my_levels
+  var after = copy before
+  after.skip_to(Clock.now().ms(), Random.below(spread))
+  result = make_change(edit after)
+  for id, level in after.levels {
+    if before.levels.get(id) != level { @entries.set("{id}", Entry { level }) }
+  }
+
+  result
+}
+
+fn erase(id: LevelId) {
+  @entries.set("{id}", if @old_shelf.value.levels.has(id) { Entry { level: none } } else { none })
+}

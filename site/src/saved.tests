@@ -1,6 +1,6 @@
 import test_tabs { BrowserTab, css, wait }
 
-import ./maker { kept, link_to, open_in, play_stroke, run_to_end }
+import ./maker { keep_elsewhere, kept, link_to, open_in, play_stroke, run_to_end }
 import ./player { drag, draw_exit, open_game }
 import ./rules/fixtures { ring_copy, won_ring }
 
@@ -60,6 +60,62 @@ test "stars that were saved before there were made levels stay with the eight, a
   expect tab.stored(:local, "ant-mill.progress") == earlier
 }
 
+fn old_levels(count: Int) -> List<Made> {
+  List.filled_by(count, i => Made { name: "Old {i}", layout: ring_copy() })
+}
+
+test "an earlier version's levels keep their order, and their edits and deletions last" {
+  tab = open_in("maker", link_to(won_ring()), levels: old_levels(3))
+  click_all(tab, ["My levels", "Delete Old 0", "Delete", "Edit Old 1"])
+  tab.type("Name", "Renamed")
+  tab.reload()
+  tab.click("My levels")
+  expect tab.texts(css(".about strong")) == ["Renamed", "Old 2", "The Ring"]
+}
+
+test "a tab says so if another took the last place first, and its level doesn't come up later" {
+  tab = open_in("maker", "/", levels: old_levels(19))
+  message = if each(false, true) {
+    tab.visit(link_to(won_ring()))
+    "My levels is full, so this level isn't kept."
+  } else {
+    click_all(tab, ["My levels", "New level"])
+    "There's no room for another level."
+  }
+
+  expect not tab.has_text(css("body"), message)
+  first = Made { name: "First", layout: ring_copy() }
+  keep_elsewhere(tab, 19, first)
+  expect tab.has_text(css("body"), message)
+  click_all(tab, ["My levels", "Delete Old 0", "Delete"])
+  expect kept(tab) == old_levels(19)[1..] + [first] and tab.count(css(".about")) == 19
+}
+
+test "if another tab kept the same link first, a win goes to that level, and one Delete does" {
+  set_time_limit(120s)
+  tab = open_in("friend", link_to(won_ring()))
+  keep_elsewhere(tab, 0, kept(tab)[0])
+  play_stroke(tab)
+  expect tab.count(css(".made-bar p")) == 0
+  tab.click("My levels")
+  expect holdings(tab).rows == [("The Ring", 3)]
+  click_all(tab, ["Delete The Ring", "Delete"])
+  expect kept(tab) == []
+}
+
+test "a level that the browser has no room for is said to be unsaved, until a later save works" {
+  message = "Your changes couldn't be saved on this device."
+  tab = open_game()
+  tab.set_storage_full(true)
+  tab.visit(link_to(won_ring()))
+  wait(20s)
+  expect tab.is_visible(message) and kept(tab) == []
+  tab.set_storage_full(false)
+  click_all(tab, ["My levels", "New level"])
+  wait(1s)
+  expect not tab.is_visible(message) and kept(tab).map(it => it.name) == ["The Ring", "My level"]
+}
+
 // Each way to save something. No two are about the same level, except that one link comes twice.
 type Deed = win_first | win_second | win | rename | make | receive | receive_too | other | delete
 
@@ -97,12 +153,9 @@ fn click_all(tab: BrowserTab, labels: [Str]) {
 data Holdings { stars: List<Int>, rows: List<(Text, Int)> }
 
 fn holdings(tab: BrowserTab) -> Holdings {
-  names = tab.texts(css(".about strong"))
-  won = List.filled_by(names.size, i => tab.texts(css(".list li:nth-child({i + 1}) b")).join(""))
-  Holdings {
-    stars: stars(tab),
-    rows: List.filled_by(names.size, i => (copy names[i], won[i].char_count())),
-  }
+  (names, won) = (tab.texts(css(".about strong")), tab.texts(css(".about b")))
+  rows = List.filled_by(names.size, i => (copy names[i], won[i].char_count()))
+  Holdings { stars: stars(tab), rows }
 }
 
 // What a deed does when it has the browser to itself.
@@ -141,7 +194,7 @@ fn writes_of(deed: Deed, levels: [Made]) -> Map<Text, Text?> {
 
 test "whatever two tabs save without seeing each other, it's as if they had taken turns" {
   set_time_limit(300s)
-  levels = List.filled_by(each(3, 19), i => Made { name: "Old {i}", layout: ring_copy() })
+  levels = old_levels(each(3, 19))
   writes = Deed.all.map(deed => writes_of(deed, levels))
   tab = open_in("both", "/", levels: levels)
   tab.click("My levels")

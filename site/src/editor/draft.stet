@@ -46,12 +46,24 @@ pub fn start_copy() -> Bool {
 // These return false, and say why, if there's no room for another level.
 fn start(name: Name, layout: Layout) -> Bool {
   added = saved.add(Made { name, layout }) else {
-    toasts.show("There's no room for another level. Delete one from My levels first.", kind: :error)
+    say_full()
     return false
   }
 
   show(added)
   true
+}
+
+// Another tab may have taken the last place a moment before.
+task give_way {
+  run while @id is some(id) and saved.turned_away.has(id)
+
+  say_full()
+  close()
+}
+
+fn say_full() {
+  toasts.show("There's no room for another level. Delete one from My levels first.", kind: :error)
 }
 
 pub fn open(level: Made, kept_as: LevelId?) -> Bool {

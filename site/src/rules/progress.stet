@@ -4,6 +4,7 @@ import json { Json }
 import ./outcome { Stars }
 
 pub data Best { stars: Stars = 0, home: Size = 0 }
+pub Best is Json { is_saved = true }
 
 // Levels go by name, so that putting them in another order doesn't move anyone's stars.
 pub data Progress { bests: Map<Text, Best> = Map() }

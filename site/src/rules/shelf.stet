@@ -17,7 +17,92 @@ pub type Shelf { pub readonly levels: Map<LevelId, Made> = Map(), next_id: Level
 
 pub Shelf is Json
 
+// What's saved under a level's number. None hides one that an earlier version of the game saved.
+pub data Entry { level: Made? }
+pub Entry is Json { is_saved = true }
+
 pub fn Shelf.new() -> Shelf { Shelf {} }
+
+// Tabs that can't see each other's levels may save more than 20 between them, or one link's level
+// twice. The earliest stand, as if the tabs had taken turns.
+pub fn Shelf.gather(saved: Map<LevelId, Made>) -> Shelf {
+  claim every id, level in result.levels { saved.get(id) == level }
+  claim has_no_twins(result.levels)
+
+  // No level is ever left out because of one that was saved after it.
+  claim every id, level in saved {
+    result.levels.has(id) or is_too_late(id, level, result.levels)
+  }
+
+  // So a level that's added next is saved over no other.
+  claim every id, _ in saved { id < result.next_id }
+
+  var shelf = Shelf()
+  ids = saved.keys().sorted()
+  for at, id in ids {
+    invariant has_no_twins(shelf.levels)
+    invariant every listed, _ in shelf.levels { at > 0 and listed <= ids[at - 1] }
+    invariant every done in ids[..at] {
+      shelf.levels.has(done) or is_too_late(done, saved[done], shelf.levels)
+    }
+
+    prove at == 0 or ids[at - 1] < id
+    shelf.admit(id, saved[id])
+  }
+
+  shelf
+}
+
+fn Shelf.admit(edit self, id: LevelId, level: Made) {
+  proved require has_no_twins(@levels) and every listed, _ in @levels { listed < id }
+  claim has_no_twins(@levels) and id < @next_id and @differs_only_at(id, old self)
+  claim @levels.get(id) == level or (not @levels.has(id) and is_too_late(id, level, @levels))
+  claim if old @levels.size == 20 { identical(@levels, old @levels) }
+
+  if not @is_full() and @twin_of(level) is none { @levels[id] = level }
+  @next_id = max(@next_id, id + 1)
+}
+
+spec fn has_no_twins(levels: Map<LevelId, Made>) -> Bool {
+  every id, level in levels {
+    every other_id, other in levels { id == other_id or not are_twins(level, other) }
+  }
+}
+
+spec fn is_too_late(id: LevelId, level: Made, levels: Map<LevelId, Made>) -> Bool {
+  (levels.size == 20 and every listed, _ in levels { listed < id })
+    or any listed, other in levels { listed < id and are_twins(other, level) }
+}
+
+// If this level came from a link, the one here that came from a link to the same.
+pub fn Shelf.twin_of(self, level: Made) -> LevelId? {
+  claim if result is some(id) {
+    @levels.get(id) is some(other) and are_twins(other, level)
+  } else {
+    every _, other in @levels { not are_twins(other, level) }
+  }
+
+  for id, other in @levels {
+    if are_twins(other, level) { return id }
+  }
+
+  none
+}
+
+fn are_twins(one: Made, other: Made) -> Bool {
+  one.is_received and other.is_received and one.name == other.name and one.layout == other.layout
+}
+
+// Each millisecond has this many numbers.
+pub const spread = 1_000_000
+
+// Numbers follow the clock, so that they put every tab's levels in order. `luck` is a random number
+// below `spread`, which keeps apart two that are added in the same millisecond.
+pub fn Shelf.skip_to(edit self, milliseconds: Int, luck: Size) {
+  claim identical(@levels, old @levels)
+
+  @next_id = max(@next_id, milliseconds * spread) + luck
+}
 
 pub fn Shelf.is_full(self) -> Bool { @levels.size == capacity }
 
