@@ -1,7 +1,7 @@
 import test_tabs { css, role, wait }
 
-import ./maker { edit_ring }
-import ./player { drag, draw_exit, draw_slip, figure, has_scent, open_game, scores }
+import ./maker { edit_ring, run_to_end }
+import ./player { drag, draw_exit, draw_slip, figure, has_scent, open_game, pause_at_start, scores }
 
 with test_tabs
 
@@ -59,7 +59,8 @@ test "Take back removes one stroke at each press, and leaves Pause and Fast as t
   expect tab.attribute("Fast", "aria-pressed") == "{is_fast}"
 }
 
-test "Take back is greyed out after a restart, and while fewer ants would be home" {
+test "Take back is greyed out with no stroke, and Z works though fewer ants will be home" {
+  set_time_limit(120s)
   tab = open_game()
   draw_slip(tab)
   tab.click("Restart")
@@ -67,9 +68,27 @@ test "Take back is greyed out after a restart, and while fewer ants would be hom
   draw_exit(tab)
   expect tab.is_enabled("Take back")
   wait(10s)
-  before = scores(tab)
+  expect figure(tab, "home") > 60 and tab.is_enabled("Take back")
   tab.press("z")
-  expect figure(tab, "home") > 0 and scores(tab) == before and tab.is_disabled("Take back")
+  expect scores(tab) == ["0", "150", "3", "45 s"] and tab.is_disabled("Take back")
+  draw_exit(tab)
+  run_to_end(tab)
+  expect scores(tab)[..3] == ["150", "0", "2"] and tab.count(css(".goals .met")) == 3
+}
+
+test "Take back doesn't flicker while two strokes bring the ants home" {
+  set_time_limit(120s)
+  tab = open_game()
+  pause_at_start(tab)
+  draw_exit(tab)
+  drag(tab, [(520, 274), (640, 255)])
+  tab.click("Pause")
+  while tab.count(css("#trails")) == 0 {
+    expect tab.is_enabled("Take back")
+    wait(200ms)
+  }
+
+  expect scores(tab) == ["150", "0", "1", "29 s"]
 }
 
 test "in any window, Take back is beside Pause, with all of its label" {

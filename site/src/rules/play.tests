@@ -84,20 +84,40 @@ test "ants that a slip led astray are put where they would have been, even with 
   expect ending(edit play) == (150, 482, 3)
 }
 
-test "a stroke can be taken back until the very tick at which it brings an ant home" {
+// This one carries `exit` on toward the nest.
+const onward: List<Point> = [point(520, 274), point(640, 255)]
+
+fn counts(play: Play) -> (Int, Int, Int) {
+  round = play.run.round
+  (round.world.home, round.world.marching.size, round.drops_left())
+}
+
+test "a stroke can be taken back at every tick, though it has brought ants home sooner" {
   var play = Play(levels[0])
-  draw(edit play, exit)
-  while play.run.round.world.home == 0 {
-    expect play.can_take_back()
-    play.advance()
+  for points in [exit, onward] { draw(edit play, points) }
+  var left_alone = copy play
+  while not left_alone.run.round.is_over() {
+    expect left_alone.can_take_back()
+    left_alone.advance()
   }
 
-  expect not play.take_back()
+  expect ending(edit left_alone) == (150, 484, 3)
+  run_to(edit play, 155)
+  expect counts(play) == (3, 147, 1)
+  expect play.take_back() and counts(play) == (1, 149, 2)
+  expect ending(edit play) == (150, 482, 3)
+  expect play.run == replayed(levels[0], play.run.round.dabs, 482)
+}
 
-  // A later slip can still go, and then it's the first stroke that stays.
-  draw(edit play, stray)
+test "taking back the only stroke puts the ants that it brought home back on the mill" {
+  var play = Play(levels[0])
+  draw(edit play, exit)
   run_to(edit play, 300)
-  expect play.take_back() and not play.take_back() and play.run.round.drops_left() == 2
+  expect counts(play) == (71, 79, 2)
+  expect play.take_back() and counts(play) == (0, 150, 3)
+  expect play.run.round.ticks_left() == 45 * 30 and not play.can_take_back()
+  draw(edit play, exit)
+  expect ending(edit play) == (150, 776, 3)
 }
 
 test "a round that would have been won by now without the slip ends when it's taken back" {
