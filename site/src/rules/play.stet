@@ -30,6 +30,11 @@ pub type Play {
   claim if @fallbacks.last() is some(fallback) {
     fallback.round.tick == @run.round.tick or fallback.round.is_over()
   }
+  // The count of ants home falls only when a stroke is taken back.
+  claim every method {
+    @run.round.world.home >= old @run.round.world.home
+      or @run.round.dabs.size < old @run.round.dabs.size
+  }
 
 spec fn strokes_in(dabs: [Dab]) -> Int { dabs.count(dab => dab.step == 0) }
 
@@ -96,18 +101,8 @@ pub fn Play.begin_stroke(edit self, place: Point) -> Bool {
 
 pub fn Play.extend_stroke(edit self, target: Point) { @run.round.extend_stroke(target) }
 
-// The count of ants home never falls, so a stroke stays while fewer would be home without it.
 pub fn Play.can_take_back(self) -> Bool {
-  spec is_open = @script is none and not @run.round.is_over() and @run.round.dabs.size > 0
-  claim is_open or not result
-
-  // Otherwise it's refused only if a round without the stroke, at this moment or at its end, has
-  // fewer ants home.
-  claim if is_open and not result {
-    any other: Round {
-      lacks_latest_stroke(other, @run.round) and other.world.home < @run.round.world.home
-    }
-  }
+  claim result == (@script is none and not @run.round.is_over() and @run.round.dabs.size > 0)
 
   not @run.round.is_over()
     and @fallbacks.last() is some(fallback)
@@ -125,8 +120,7 @@ pub fn Play.take_back(edit self) -> Bool {
     @run.round.drops_left() == before.drops_left() + 1 and lacks_latest_stroke(@run.round, before)
   }
 
-  // The count never falls, an ended round stays ended, and a replay can't be tampered with.
-  claim @run.round.world.home >= before.world.home
+  // An ended round stays ended, and a replay can't be tampered with.
   claim if before.is_over() or old @script is not none { not result }
 
   if not @can_take_back() { return false }

@@ -170,8 +170,7 @@ test "taking back agrees with replaying all but the last stroke from the start" 
       :take_back => {
         var expected = copy play.run
         if round.dabs.find_last_where(dab => dab.step == 0) is some(last) and not round.is_over() {
-          without = replayed(levels[0], round.dabs[..last], round.tick)
-          if without.round.world.home >= round.world.home { expected = without }
+          expected = replayed(levels[0], round.dabs[..last], round.tick)
         }
 
         expect play.take_back() == (expected.round != round) and play.run == expected
