@@ -12,14 +12,6 @@ Chromium.
     stet prove
     stet release        # writes the site to site/dist
 
-## A question for the owner
-
-**Should Take back ever lower the count of ants home?** The rules below say that the count never
-falls, and the ticket for Take back doesn't mention it. A stroke can't leave the replay while the
-ants that it brought home stay there. So the rule is kept, and the button is greyed out just while
-fewer ants would be home without the stroke. In a close race it can go grey and come back. If the
-count may fall, change `Play.can_take_back` and the claims beside it.
-
 ## How to play
 
 Drag from the ring, the way the ants are already going. Each drop makes one short stroke, which soon
@@ -52,13 +44,14 @@ before. Its drop comes back, and counts as spare. There's no redo.
 
 - **The round goes on from the same moment, as if the stroke had never been drawn.** Any ants that
   it turned are at once where they would have been, and it isn't in the picture, the replay, a link,
-  or a made level's solution or hint. If they would all be home by now, the round ends.
+  or a made level's solution or hint. The count of ants home becomes what it would have been, which
+  may be lower. If they would all be home by now, the round ends.
 - The time that has passed stays spent, until every stroke has been taken back. Then the clock waits
   for a first stroke again, and the mill counts as one that nobody has touched. So it's set up again
   once it has been going for 45 seconds in all, which may be at once.
 - A drag that's under way draws nothing more, and a start that was marked by keyboard is forgotten.
-- The button is greyed out when there's no stroke, in a replay, and while fewer ants would be home
-  without the stroke. A round that has ended stays ended.
+- The button is greyed out when there's no stroke, and in a replay. A round that has ended stays
+  ended.
 
 ## Making a level
 
@@ -108,7 +101,8 @@ the page shows and saves what the rules say.
 
 - **No ant is lost or made up.** The ants marching and the ants home always add up to the level's
   number, and no ant marches twice. An ant is counted home just when it steps into the nest, and the
-  count never falls during a round. It does go back to 0 when the mill is set up again.
+  count falls during a round only when a stroke is taken back. It also goes back to 0 when the mill
+  is set up again.
 - **The same strokes at the same ticks give the same result.** A round's ants and scent are always
   what one function gives for its level, its dabs of scent and its tick.
 - **A replay gets to the very same round,** however late its strokes were drawn, if it lays each dab
@@ -144,11 +138,8 @@ the page shows and saves what the rules say.
   drawn.** The ants and the scent are then just what those strokes give at the same tick, or at the
   round's end if that would have come sooner, so a replay gets to the same round. That the picture's
   paths forget the stroke too is only tested.
-- **Taking back a stroke leaves no fewer ants home.** It's refused only in a replay, after the end,
-  with no stroke, or while fewer would be home without the stroke. A round with no stroke ends at 45
-  seconds, so a lone stroke is later judged against the count at 45 seconds. Taking it back then
-  sets the mill up again, which the proof doesn't cover. Any ants that got home unaided are
-  marching again (see REVIEWS.md).
+- **A stroke can be taken back at any moment of a round that's being played.** It's refused just in
+  a replay, after the end, or with no stroke.
 - **A round with a stroke ends just when every ant is home or its time is up.** One with no stroke
   ends after 45 seconds. Nothing in a round changes once it has ended.
 - **Every ant is tracked.** From the first stroke on, recording every fourth tick adds each marching

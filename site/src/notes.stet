@@ -7,7 +7,7 @@ pub view Notes() {
         "Drag to draw. Each drop makes one short stroke, and the clock starts with the first."
       </li>
       <li>
-        "If a stroke slips, press Take back, or Z. You get its drop back, and the round goes on as if you had never drawn it. A stroke stays while fewer ants would be home without it."
+        "If a stroke slips, press Take back, or Z. You get its drop back, and the round goes on as if you had never drawn it. Any ants that it brought home are marching again."
       </li>
       <li>
         "Ants can't tell your scent from their own. They like strong trails and gentle turns."

@@ -30,7 +30,7 @@ task chime_for_arrivals {
     heard = game.round.world.home
     await until game.round.world.home != heard
 
-    // The count goes back to nothing when a mill is set up again.
+    // The count can fall when a stroke is taken back, or a mill is set up again.
     if game.round.world.home < heard { continue }
     chime(pitch(game.round.world.home, game.round.world.starting))
     await sleep(130ms)

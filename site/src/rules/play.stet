@@ -104,9 +104,7 @@ pub fn Play.extend_stroke(edit self, target: Point) { @run.round.extend_stroke(t
 pub fn Play.can_take_back(self) -> Bool {
   claim result == (@script is none and not @run.round.is_over() and @run.round.dabs.size > 0)
 
-  not @run.round.is_over()
-    and @fallbacks.last() is some(fallback)
-    and fallback.round.world.home >= @run.round.world.home
+  not @run.round.is_over() and not @fallbacks.is_empty()
 }
 
 // Goes on as if the latest stroke had never been drawn. The round may then have ended already.
