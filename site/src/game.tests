@@ -1,6 +1,6 @@
 import test_tabs { BrowserTab, css, wait }
 
-import ./maker { edit_ring, kept, link_to, open_in, run_to_end, shows_hint }
+import ./maker { click_all, edit_ring, kept, link_to, open_in, play_stroke, run_to_end, shows_hint }
 import ./player {
   drag, draw_exit, draw_slip, figure, has_ants, has_scent, open_game, pause_at_start, scores,
 }
@@ -173,4 +173,84 @@ test "a mill is set up again if its only stroke is taken back after 45 seconds" 
   draw_exit(tab)
   wait(6s)
   expect tab.texts(css("h2")) == ["All 150 ants are home!"]
+}
+
+const delete_a_new_level: List<Str> = [
+  "My levels", "New level", "My levels", "Delete My level", "Delete", "Close",
+]
+
+// The first level's standing in "My levels", and its stars.
+fn standing(tab: BrowserTab) -> List<Text> {
+  tab.click("My levels")
+  row = tab.texts(css(".standing")).list() + [tab.texts(css(".about b")).join("")]
+  tab.click("Close")
+  row
+}
+
+test "a level that comes back from behind a deleted one has its edits, and a win on it is kept" {
+  set_time_limit(120s)
+  tab = edit_ring()
+  click_all(tab, ["Play", "Edit"])
+  tab.type("Drops", "2")
+  click_all(tab, delete_a_new_level)
+  expect scores(tab) == ["0", "150", "2", "45 s"]
+  play_stroke(tab)
+  expect figure(tab, "home") == 150 and standing(tab) == ["Won · best 150 home", "★★★"]
+}
+
+test "a level that comes back and can't be played is in the editor, with its fault marked" {
+  tab = edit_ring()
+  click_all(tab, ["Play", "Edit"])
+  drag(tab, [(690, 250), (330, 300)])
+  click_all(tab, delete_a_new_level)
+  wait(200ms)
+  expect tab.texts(css("#level")) == ["Editing The Ring"] and tab.is_disabled("Play")
+  tint = player.color(tab, 330, 280)
+  expect tint.r > tint.g + 100 and tab.count(css(".advice.alarm")) == 1
+}
+
+const not_kept = "This round wasn't kept, because another tab changed the level."
+
+test "a round that's under way when another tab changes its level says that it wasn't kept" {
+  set_time_limit(120s)
+  (tab, other) = (edit_ring(), open_game())
+  click_all(other, ["My levels", "Edit The Ring"])
+  tab.click("Play")
+  pause_at_start(tab)
+  draw_exit(tab)
+  tab.click("Pause")
+  other.type("Drops", "2")
+  run_to_end(tab)
+  expect scores(tab) == ["150", "0", "2", "29 s"] and tab.is_visible(not_kept)
+  expect standing(tab) == ["Not won yet", ""]
+  expect ["Copy link", "Copy level link", "Watch solution"].all(it => not tab.is_visible(it))
+
+  // Its replay is still of the level that it was played on.
+  tab.click("Watch replay")
+  run_to_end(tab)
+  expect scores(tab) == ["150", "0", "2", "29 s"]
+  tab.click("Try it yourself")
+  expect scores(tab) == ["0", "150", "2", "45 s"]
+}
+
+test "the results say whether a round was kept as it ended, whatever another tab does later" {
+  set_time_limit(120s)
+  (tab, other) = (edit_ring(), open_game())
+  click_all(other, ["My levels", "Edit The Ring"])
+  tab.click("Play")
+  draw_exit(tab)
+  other.type("Drops", "2")
+  run_to_end(tab)
+  other.click("Undo")
+  expect tab.is_visible(not_kept) and not tab.is_visible("Copy level link")
+
+  tab.click("Try again")
+  draw_exit(tab)
+  other.type("Name", "Renamed")
+  run_to_end(tab)
+  expect not tab.is_visible(not_kept) and kept(tab)[0].is_won()
+  other.type("Drops", "2")
+  expect not tab.is_visible(not_kept)
+  tab.click("Try again")
+  expect scores(tab) == ["0", "150", "2", "45 s"]
 }

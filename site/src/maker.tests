@@ -23,6 +23,10 @@ pub fn open_in(browser: Str, link: Str, levels: [Made] = []) -> BrowserTab {
   tab
 }
 
+pub fn click_all(tab: BrowserTab, labels: [Str]) {
+  for label in labels { tab.click(label) }
+}
+
 // Opens the editor on a copy of The Ring.
 pub fn edit_ring() -> BrowserTab {
   tab = open_game()

@@ -1,6 +1,6 @@
 import test_tabs { BrowserTab, css, wait }
 
-import ./maker { keep_elsewhere, kept, link_to, open_in, play_stroke, run_to_end }
+import ./maker { click_all, keep_elsewhere, kept, link_to, open_in, play_stroke, run_to_end }
 import ./player { drag, draw_exit, open_game }
 import ./rules/fixtures { ring_copy, won_ring }
 
@@ -143,10 +143,6 @@ fn carry_out(tab: BrowserTab, deed: Deed) {
   }
 
   wait(400ms)
-}
-
-fn click_all(tab: BrowserTab, labels: [Str]) {
-  for label in labels { tab.click(label) }
 }
 
 // The eight levels' stars, and each row of "My levels" with its stars.
