@@ -1,10 +1,12 @@
 import test_tabs { BrowserTab, css, wait }
 
-import ./maker { click_all, edit_ring, kept, link_to, open_in, play_stroke, run_to_end, shows_hint }
-import ./player {
-  drag, draw_exit, draw_slip, figure, has_ants, has_scent, open_game, pause_at_start, scores,
+import ./maker {
+  click_all, edit_ring, keep_elsewhere, kept, link_to, open_in, play_stroke, run_to_end, shows_hint,
 }
-import ./rules/fixtures { exit, played, ring_copy, stray }
+import ./player {
+  drag, draw_exit, draw_slip, figure, has_ants, has_scent, open_game, pause_at_start, pixel, scores,
+}
+import ./rules/fixtures { exit, played, ring_copy, stray, won_ring }
 import ./rules/geometry { point }
 import ./rules/layout { Layout }
 import ./rules/levels { levels }
@@ -253,4 +255,72 @@ test "the results say whether a round was kept as it ended, whatever another tab
   expect not tab.is_visible(not_kept)
   tab.click("Try again")
   expect scores(tab) == ["0", "150", "2", "45 s"]
+}
+
+// Each way for the level that's open to come on screen, or to start afresh.
+type Start =
+  | restart
+  | try_again
+  | after_replay
+  | from_list
+  | deleted_here
+  | deleted_elsewhere
+  | left_alone
+  | taken_back_late
+
+fn lead_up_to(tab: BrowserTab, way: Start) {
+  match way {
+    :restart | :from_list => draw_slip(tab)
+    :try_again => {
+      draw_exit(tab)
+      run_to_end(tab)
+    }
+    :after_replay => tab.click("Watch solution")
+    :deleted_here | :deleted_elsewhere => click_all(tab, ["My levels", "New level"])
+    :left_alone | :taken_back_late => {
+      tab.click("Fast")
+      wait(10s)
+    }
+  }
+
+  if way == :taken_back_late { draw_slip(tab) }
+}
+
+fn start_by(tab: BrowserTab, way: Start) {
+  match way {
+    :restart | :after_replay => tab.click("Restart")
+    :try_again => tab.click("Try again")
+    :from_list => click_all(tab, ["My levels", "Play Changed"])
+    :deleted_here => click_all(tab, ["My levels", "Delete My level", "Delete", "Close"])
+    :deleted_elsewhere => click_all(open_game(), ["My levels", "Delete My level", "Delete"])
+    :left_alone => wait(2s)
+    :taken_back_late => {
+      wait(2s)
+      tab.click("Take back")
+    }
+  }
+
+  wait(200ms)
+}
+
+test "however a level comes on screen or starts afresh, it's as it now stands" {
+  set_time_limit(120s)
+  way = each(Start.all)
+  tab = open_in("tab", "/", levels: [won_ring()])
+  click_all(tab, ["My levels", "Play The Ring"])
+  lead_up_to(tab, way)
+  can_play = way == :from_list or each(true, false)
+  nest = if can_play { point(700, 250) } else { point(330, 300) }
+  layout = Layout { ..ring_copy(), nest, puddles: [], drops: 5, seconds: 60 }
+  keep_elsewhere(tab, 0, Made { name: "Changed", layout })
+  start_by(tab, way)
+
+  if can_play {
+    expect tab.texts(css("#level")) == ["Changed"] and scores(tab) == ["0", "150", "5", "60 s"]
+  } else {
+    expect tab.texts(css("#level")) == ["Editing Changed"] and tab.is_disabled("Play")
+  }
+
+  where_the_puddle_was = tab.color_at(css("#scenery"), pixel(tab, 150), pixel(tab, 635))
+  expect where_the_puddle_was.b < where_the_puddle_was.r
 }
