@@ -78,6 +78,8 @@ until the page is reloaded or another tab edits the level.
 - A link's level is already there if a won level has the same name, pieces, drops and time. That one
   is opened, and keeps its own solution and best result. A level that's been renamed is another one.
 - A received level always keeps its maker's solution, and editing it makes a copy.
+- Whenever one of "My levels" comes on screen or starts afresh, it's the level as it now stands. If
+  that can't be played, its editor opens. A mill that's set up again is a fresh start too.
 - A nest that's very near a mill can draw its ants home unaided. The round still needs one stroke.
 
 ## Several tabs
@@ -89,6 +91,9 @@ goes for "My levels" and for the eight levels' stars. Opening a link saves over 
   the time that a tab takes to hear of another's save. That's a few milliseconds, unless it's busy.
 - If tabs add levels at once, the earliest take the places that are left, and a link's level is
   listed once. A tab whose level isn't kept says so.
+- A round that's under way when another tab changes its level's pieces, drops or time may finish,
+  but it isn't kept, and its results say so. Its replay is of the version that it was played on. If
+  the change is undone before the round ends, the round is kept.
 - Levels and stars that an earlier version of the game saved still open. That version doesn't see
   what this one saves.
 
@@ -171,6 +176,8 @@ These are only tested:
 
 - Two tabs that save without seeing each other leave what they would have by taking turns. That's
   tried on every pair of nine deeds, with 3 levels kept and with 19, and on links in real tabs.
+- A made level is as it now stands after each of eight ways of starting it, and a round on an older
+  version says that it wasn't kept.
 - A stroke along the march empties a mill where one across or against it doesn't, and each level's
   mills hold together when left alone.
 - Each hint earns three stars when it's drawn exactly, at once. The ants are chaotic, so at other

@@ -37,6 +37,8 @@ view Page() {
 }
 
 view Playing() {
+  task resume { game.resume() }
+
   <Scoreboard/>
   <div class="stage">
     if game.is_finished { <TrailPicture/> } else { <Field/> }

@@ -1,4 +1,6 @@
 // The round that's on the screen, and the clock that drives it.
+import ./editor/draft
+import ./rules/faults { is_playable }
 import ./rules/geometry { Point }
 import ./rules/level { Level }
 import ./rules/levels { LevelIndex, levels }
@@ -11,7 +13,7 @@ import ./rules/stroke { Dab }
 import ./rules/round { ticks_per_second }
 import ./saved
 
-// A made level is held whole, since it may not be kept, or another tab may change it.
+// A made level is held whole, since it may not be kept, or may be changed during the round.
 type Choice = built_in(LevelIndex) | custom(Made, kept_as: LevelId?)
 
 var choice = Choice.built_in(first_unwon_level())
@@ -27,13 +29,20 @@ pub live kept_id: LevelId? = match @choice {
 
 live kept: Made? = if @kept_id is some(id) { saved.my_levels.levels.get(id) } else { none }
 
+// Whether the level's pieces, drops or time have changed since the round was set up.
+pub live is_outdated =
+  @choice is :custom(held, _) and @kept is some(kept) and kept.layout != held.layout
+
+// The version that the round is on.
 pub live made: Made? = match @choice {
   :built_in(_) => none
-  :custom(held, _) if @kept is some(kept) and kept.layout == held.layout => kept
-  :custom(held, _) => held
+  :custom(held, _) => if @is_outdated { held } else { @kept else held }
 }
 
-// This goes up each time that a level is opened.
+// Whether the round was played to its end on an outdated version, and so counted for nothing.
+pub var was_too_late = false
+
+// This goes up each time that a level is opened, or another version of it.
 pub var openings = 0
 
 var play = Play(chosen_level())
@@ -72,7 +81,7 @@ pub live hint: List<List<Point>> = match @choice {
 fn chosen_level() -> Level {
   match @choice {
     :built_in(index) => levels[index]
-    :custom(held, _) => held.level()
+    :custom(held, _) => (@made else held).level()
   }
 }
 
@@ -97,10 +106,36 @@ fn open(chosen: Choice) {
   start_over()
 }
 
-pub fn start_over() { start(Play(chosen_level())) }
+pub fn start_over() { start(set_up()) }
+
+// The round waits while the editor is open, and its level may have been edited meanwhile.
+pub fn resume() {
+  if @kept is some(kept) and kept.level() != @round.level { start_over() }
+}
+
+// Every round but a replay starts here, on the level as it now stands. If that can't be played, the
+// editor opens over the round.
+fn set_up() -> Play {
+  saved.read_levels_again()
+  if @kept is some(level) {
+    if is_playable(level.layout) { take_up(level) } else { _ = draft.open(level, @kept_id) }
+  }
+
+  Play(chosen_level())
+}
+
+fn take_up(level: Made) {
+  if @is_outdated {
+    @openings += 1
+    @shows_hint = false
+  }
+
+  @choice = :custom(level, @kept_id)
+}
 
 fn start(take fresh: Play) {
   @play = fresh
+  @was_too_late = false
   @is_paused = false
   @is_fast = false
   @attempt += 1
@@ -173,17 +208,18 @@ fn tick() {
 fn finish() {
   if not @round.has_begun() {
     // A mill drifts if it's left for long enough, so one that nobody has touched is set up again.
-    @play = Play(chosen_level())
+    @play = set_up()
   } else if not @is_replay {
     record()
   }
 }
 
 fn record() {
+  if @kept_id is some(id) { saved.record_made(id, @round) }
+  @was_too_late = @is_outdated
+  if @was_too_late { return }
   match edit @choice {
     :built_in(_) => saved.record(@round.level, outcome_of(@round))
     :custom(held, _) => held.record(@round)
   }
-
-  if @kept_id is some(id) { saved.record_made(id, @round) }
 }

@@ -207,7 +207,7 @@ test "a level that comes back and can't be played is in the editor, with its fau
   click_all(tab, delete_a_new_level)
   wait(200ms)
   expect tab.texts(css("#level")) == ["Editing The Ring"] and tab.is_disabled("Play")
-  tint = player.color(tab, 330, 280)
+  tint = player.color(tab, 330, 512)
   expect tint.r > tint.g + 100 and tab.count(css(".advice.alarm")) == 1
 }
 

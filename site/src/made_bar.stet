@@ -16,7 +16,11 @@ pub view MadeBar() {
     <button class="whole-row" on.click={_ = draft.open(made, game.kept_id)}>
       <Icon name={icons.pencil}/>if made.is_received { "Edit a copy" } else { "Edit" }
     </button>
-    <Rewards level={made}/>
+    if game.is_outdated {
+      <p>"This level has changed. Your next try will be on its new version."</p>
+    } else {
+      <Rewards level={made}/>
+    }
     if game.kept_id is none and saved.my_levels.is_full() {
       <p>
         "My levels is full, so this level isn't kept. Delete one of the {capacity}, and open its link again."

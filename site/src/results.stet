@@ -38,6 +38,9 @@ pub view Results() {
       }
       if @best > @outcome.home { " Your best is {@best}." }
     </p>
+    if game.was_too_late {
+      <p class="alert warning">"This round wasn't kept, because another tab changed the level."</p>
+    }
     <ul class="goals">
       for goal in Goal.all {
         <li class.met={@outcome.meets(goal)}>

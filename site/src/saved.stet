@@ -48,6 +48,9 @@ pub live my_levels = Shelf.gather(@all_levels)
 // These were saved at the same time as another level, which took the last place or is the same.
 pub live turned_away: List<LevelId> = @all_levels.keys().filter(id => not @my_levels.levels.has(id))
 
+// A tab hears of another's save a moment late, or not at all while it's frozen.
+pub fn read_levels_again() { @entries.read_again() }
+
 pub fn receive(level: Made) -> LevelId? { change(it => it.receive(level)) }
 
 pub fn record_made(id: LevelId, round: Round) { change(it => it.record(id, round)) }
@@ -57,7 +60,7 @@ pub fn add(level: Made) -> LevelId? { change(it => it.add(level)) }
 pub fn revise(id: LevelId, version: Made) { change(it => it.revise(id, version)) }
 
 pub fn remove(id: LevelId) {
-  @entries.read_again()
+  read_levels_again()
 
   // A level that was turned away would otherwise come up in this one's place.
   for other in copy @turned_away { erase(other) }
@@ -65,7 +68,7 @@ pub fn remove(id: LevelId) {
 }
 
 fn change<R: Owned>(make_change: pure fn(edit Shelf) -> R) -> R {
-  @entries.read_again()
+  read_levels_again()
   before = copy @my_levels
   var after = copy before
   after.skip_to(Clock.now().ms(), Random.below(spread))

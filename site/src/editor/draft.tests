@@ -1,7 +1,7 @@
 import test_tabs { BrowserTab, css }
 
-import ../maker { edit_ring, kept, link_to, open_in, play_stroke, shows_hint }
-import ../player { open_game, scores }
+import ../maker { edit_ring, kept, link_to, open_in, play_stroke, run_to_end, shows_hint }
+import ../player { draw_exit, open_game, scores }
 import ../rules/fixtures { ring_copy, won_ring }
 
 with test_tabs
@@ -104,8 +104,10 @@ test "two tabs can edit one level, and neither undoes or wins what the other has
   expect first.value("Seconds") == "60" and first.is_disabled("Undo")
 
   first.click("Play")
+  draw_exit(first)
   second.type("Drops", "5")
-  play_stroke(first)
+  run_to_end(first)
+  expect scores(first)[0] == "150"
   expect kept(first)
     == [Made { name: "The Ring", layout: Layout { ..ring_copy(), drops: 5, seconds: 60 } }]
 
