@@ -1,6 +1,8 @@
 import test_tabs { BrowserTab, css }
 
-import ../maker { edit_ring, kept, link_to, open_in, play_stroke, run_to_end, shows_hint }
+import ../maker {
+  click_all, edit_ring, kept, link_to, open_in, play_stroke, run_to_end, shows_hint,
+}
 import ../player { draw_exit, open_game, scores }
 import ../rules/fixtures { ring_copy, won_ring }
 
@@ -54,6 +56,28 @@ test "any edit but the name takes away the link, the hint and the stars, until i
   tab.click("Edit")
   tab.click("Undo")
   expect has_link(tab) and tab.value("Name") == "For Philip" and kept(tab)[0].best.stars == 2
+}
+
+const question = "Undo this edit, and lose your win?"
+
+test "Undo asks before it takes away a win, and not before it brings one back" {
+  set_time_limit(120s)
+  tab = edit_ring()
+  tab.type("Drops", "2")
+  tab.click("Play")
+  play_stroke(tab)
+  won = kept(tab)
+  click_all(tab, ["Edit", "Undo"])
+  expect tab.is_visible(question) and kept(tab) == won
+  expect tab.has_text(css("dialog"), "Its solution, its stars and its link go")
+  tab.click("Cancel")
+  expect kept(tab) == won and won[0].best.stars == 3 and has_link(tab) and tab.value("Drops") == "2"
+
+  tab.type("Drops", "1")
+  tab.click("Undo")
+  expect not tab.is_visible(question) and kept(tab) == won and has_link(tab)
+  click_all(tab, ["Undo", "Undo anyway"])
+  expect kept(tab) == [Made { name: "The Ring", layout: ring_copy() }] and not has_link(tab)
 }
 
 test "a name that's empty or too long isn't taken" {
