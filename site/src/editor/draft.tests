@@ -1,7 +1,7 @@
 import test_tabs { BrowserTab, css }
 
 import ../maker {
-  click_all, edit_ring, kept, link_to, open_in, play_stroke, run_to_end, shows_hint,
+  click_all, edit_ring, keep_elsewhere, kept, link_to, open_in, play_stroke, run_to_end, shows_hint,
 }
 import ../player { draw_exit, open_game, scores }
 import ../rules/fixtures { ring_copy, won_ring }
@@ -78,6 +78,69 @@ test "Undo asks before it takes away a win, and not before it brings one back" {
   expect not tab.is_visible(question) and kept(tab) == won and has_link(tab)
   click_all(tab, ["Undo", "Undo anyway"])
   expect kept(tab) == [Made { name: "The Ring", layout: ring_copy() }] and not has_link(tab)
+}
+
+// What can happen to a level while it's in the editor.
+type Step = set_drops | rename | win_elsewhere | lose_elsewhere | undo
+
+// The level as it should be, and the versions that Undo goes back through.
+data Model { level: Made, earlier: List<Made> = [] }
+
+fn Model.carry_out(edit self, tab: BrowserTab, step: Step) {
+  match step {
+    :set_drops => {
+      @earlier.push(copy @level)
+      drops = @level.layout.drops % 6 + 1
+      @level = Made { name: @level.name, layout: Layout { ..@level.layout, drops } }
+      tab.type("Drops", "{drops}")
+    }
+    :rename => {
+      @earlier.push(copy @level)
+      @level.name = "{@level.name}!"
+      tab.type("Name", @level.name)
+      tab.focus("Drops")
+    }
+    :win_elsewhere | :lose_elsewhere => {
+      if step == :win_elsewhere { @level.solution = won_ring().solution }
+      @level.best.home = max(@level.best.home, if step == :win_elsewhere { 150 } else { 8 })
+      keep_elsewhere(tab, 0, @level)
+    }
+    :undo => @undo(tab)
+  }
+
+  expect kept(tab) == [@level]
+}
+
+fn Model.undo(edit self, tab: BrowserTab) {
+  version = @earlier.pop() else return
+  tab.click("Undo")
+  if version.layout == @level.layout {
+    @level.name = version.name
+  } else {
+    if @level.is_won() {
+      expect tab.is_visible(question)
+      tab.click("Cancel")
+      expect kept(tab) == [@level]
+      click_all(tab, ["Undo", "Undo anyway"])
+    }
+
+    @level = version
+  }
+
+  expect not tab.is_visible(question)
+}
+
+test "after any two steps, Undo asks just when a win would go, and declining changes nothing" {
+  set_time_limit(120s)
+  var model = Model { level: won_ring() }
+  tab = open_in("maker", "/", levels: [model.level])
+  click_all(tab, ["My levels", "Edit The Ring"])
+  first = each(Step.all)
+  for second in Step.all {
+    for step in [Step.set_drops, first, second] { model.carry_out(tab, step) }
+    while not model.earlier.is_empty() { model.carry_out(tab, :undo) }
+    expect tab.is_disabled("Undo")
+  }
 }
 
 test "a name that's empty or too long isn't taken" {
