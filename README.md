@@ -72,6 +72,8 @@ until the page is reloaded or another tab edits the level.
 - A level is won once a round on it gets nine in ten home. The maker's first round with the most
   stars is its solution, and only then does it have a hint and links. Any edit but the name takes
   away its solution and its best result. A copy starts with neither, even of a level that was won.
+- **Undo asks first when it would take away the level's solution,** whichever tab won it, and even
+  if the version that comes back has one of its own. No other Undo asks.
 - A link to a made level, or to a round on one, is at most 8,000 characters. It's refused if it's
   damaged, if its level couldn't be played, or if its solution doesn't win. Otherwise its level goes
   in "My levels", which holds 20. When that's full, the level plays without being kept.
@@ -178,6 +180,7 @@ These are only tested:
   tried on every pair of nine deeds, with 3 levels kept and with 19, and on links in real tabs.
 - A made level is as it now stands after each of eight ways of starting it, and a round on an older
   version says that it wasn't kept.
+- Undo asks just when a solution would go, and declining changes nothing.
 - A stroke along the march empties a mill where one across or against it doesn't, and each level's
   mills hold together when left alone.
 - Each hint earns three stars when it's drawn exactly, at once. The ants are chaotic, so at other

@@ -1,5 +1,6 @@
 // The level that's in the editor. Each edit is saved at once.
 import extra/undo
+import widgets/dialog
 import widgets/toasts
 
 import ../game
@@ -114,13 +115,45 @@ pub fn finish_typing() {
   if @made is some(level) and level.name != before { remember(Made { ..level, name: before }) }
 }
 
-pub fn take_back() {
+pub action take_back() {
+  skip if running
+
   finish_typing()
+  saved.read_levels_again()
   catch_up()
+  if undo_warning() is some(detail) {
+    asked_about = @id
+    question = "Undo this edit, and lose your win?"
+    if not await dialog.confirm(
+      question,
+      detail: detail,
+      accept: "Undo anyway",
+      is_destructive: true,
+    ) {
+      return
+    }
+
+    // Another tab may have deleted or edited the level while the question was up.
+    if @id != asked_about { return }
+    catch_up()
+  }
+
   var level = copy (@made else return)
   if edit @edits.get(@id else return) is some(it) { it.history.undo(edit level) }
   save(level)
   @picked = none
+}
+
+// There's no redo, so this says what would go if Undo would take away the level's solution.
+fn undo_warning() -> Text? {
+  level = try @made
+  if not level.is_won() { return none }
+  var history = copy (try @edits.get(try @id)).history
+  var earlier = copy level
+  history.undo(edit earlier)
+  if earlier.layout == level.layout { return none }
+  loss = "The level's solution, stars and link go, and this can't be undone."
+  if earlier.is_won() { "{loss} It gets back those that it had before the edit." } else { loss }
 }
 
 fn catch_up() {

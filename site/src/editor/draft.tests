@@ -69,7 +69,7 @@ test "Undo asks before it takes away a win, and not before it brings one back" {
   won = kept(tab)
   click_all(tab, ["Edit", "Undo"])
   expect tab.is_visible(question) and kept(tab) == won
-  expect tab.has_text(css("dialog"), "Its solution, its stars and its link go")
+  expect tab.has_text(css("dialog"), "The level's solution, stars and link go")
   tab.click("Cancel")
   expect kept(tab) == won and won[0].best.stars == 3 and has_link(tab) and tab.value("Drops") == "2"
 
