@@ -80,6 +80,19 @@ test "Undo asks before it takes away a win, and not before it brings one back" {
   expect kept(tab) == [Made { name: "The Ring", layout: ring_copy() }] and not has_link(tab)
 }
 
+test "Undo doesn't erase a name or an edit from another tab, even one made while it was asking" {
+  tab = open_in("maker", "/", levels: [won_ring()])
+  click_all(tab, ["My levels", "Edit The Ring"])
+  tab.type("Drops", "2")
+  won = Made { ..won_ring(), layout: kept(tab)[0].layout }
+  keep_elsewhere(tab, 0, won)
+  tab.click("Undo")
+  theirs = each(Made { name: "The Ring", layout: plain_field }, Made { ..won, name: "Theirs" })
+  keep_elsewhere(tab, 0, theirs)
+  tab.click("Undo anyway")
+  expect kept(tab) == [theirs] and tab.is_disabled("Undo")
+}
+
 // What can happen to a level while it's in the editor.
 type Step = set_drops | rename | win_elsewhere | lose_elsewhere | undo
 
