@@ -94,7 +94,14 @@ test "Undo doesn't erase a name or an edit from another tab, even one made while
 }
 
 // What can happen to a level while it's in the editor.
-type Step = set_drops | rename | win_elsewhere | lose_elsewhere | undo
+type Step =
+  | set_drops
+  | rename
+  | win_elsewhere
+  | lose_elsewhere
+  | rename_elsewhere
+  | edit_elsewhere
+  | undo
 
 // The level as it should be, and the versions that Undo goes back through.
 data Model { level: Made, earlier: List<Made> = [] }
@@ -118,10 +125,21 @@ fn Model.carry_out(edit self, tab: BrowserTab, step: Step) {
       @level.best.home = max(@level.best.home, if step == :win_elsewhere { 150 } else { 8 })
       keep_elsewhere(tab, 0, @level)
     }
+    :rename_elsewhere => @replace(tab, Made { ..@level, name: "{@level.name}?" })
+    :edit_elsewhere => {
+      layout = Layout { ..@level.layout, seconds: @level.layout.seconds + 1 }
+      @replace(tab, Made { name: @level.name, layout })
+    }
     :undo => @undo(tab)
   }
 
   expect kept(tab) == [@level]
+}
+
+// Once another tab has edited the level, there's nothing that Undo could safely go back to.
+fn Model.replace(edit self, tab: BrowserTab, level: Made) {
+  self = Model { level }
+  keep_elsewhere(tab, 0, level)
 }
 
 fn Model.undo(edit self, tab: BrowserTab) {
