@@ -22,6 +22,9 @@ class QuietHandler(http.server.SimpleHTTPRequestHandler):
 class Game:
     """Use it in a `with`, and call `open` for each visit. Places are in the field's own units."""
 
+    def __init__(self, flags=()):
+        self.flags = flags
+
     def __enter__(self):
         self.profile = tempfile.mkdtemp()
         self.start_chromium()
@@ -54,6 +57,7 @@ class Game:
                 "--autoplay-policy=document-user-activation-required",
                 "--mute-audio",
                 f"--user-data-dir={self.profile}",
+                *self.flags,
                 "about:blank",
             ],
             preexec_fn=connect_pipes,

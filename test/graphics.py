@@ -1,0 +1,79 @@
+#!/usr/bin/env -S python3 -B
+"""Everything is drawn again after Chromium's graphics process crashes, which wipes every canvas."""
+import base64
+import pathlib
+import time
+
+from chromium import Game
+
+# Only canvases that a GPU draws are lost, so this has Chromium use one that's drawn in software.
+GPU = [
+    "--use-gl=angle",
+    "--use-angle=swiftshader",
+    "--enable-unsafe-swiftshader",
+    "--ignore-gpu-blocklist",
+    "--enable-gpu-rasterization",
+    "--disable-gpu-process-crash-limit",
+    "--force-prefers-reduced-motion",
+]
+
+WATCH = """
+  window.restored = 0
+  addEventListener('contextrestored', () => restored += 1, { capture: true })
+
+  // This hears of the picture that's saved.
+  const createObjectURL = URL.createObjectURL
+  URL.createObjectURL = blob => createObjectURL(window.picture = blob)
+"""
+
+
+def look(game):
+    """Reading a canvas's own pixels would take it off the GPU, so this takes a screenshot."""
+    box = game.ask("document.querySelector('.field').getBoundingClientRect().toJSON()")
+    inside = {"x": box["x"] + 9, "y": box["y"] + 9, "width": box["width"] - 18, "height": box["height"] - 18}
+    return game.call("Page.captureScreenshot", clip={**inside, "scale": 1})["data"]
+
+
+def settled_look(game):
+    latest = look(game)
+    while latest != (latest := look(game)):
+        pass
+    return latest
+
+
+def reset_graphics(game):
+    game.ask("restored = 0")
+    tab, game.session = game.session, None
+    game.call("Browser.crashGpuProcess")
+    game.session = tab
+    game.wait_until("restored >= document.querySelectorAll('canvas').length")
+
+
+def expect_no_change(game, screen):
+    before, words = settled_look(game), game.texts("main")
+    reset_graphics(game)
+    deadline = time.monotonic() + 20
+    while (after := look(game)) != before and time.monotonic() < deadline:
+        time.sleep(0.2)
+    if after != before:
+        pathlib.Path("tmp").mkdir(exist_ok=True)
+        for name, picture in [("before", before), ("after", after)]:
+            pathlib.Path(f"tmp/{name}-reset.png").write_bytes(base64.b64decode(picture))
+    assert after == before, f"{screen} looks different: see tmp/before-reset.png and after-reset.png"
+    assert game.texts("main") == words, f"{screen} says something else"
+
+
+def draw_at_start(game):
+    game.wait_for_field()
+    game.ask("""{
+      const press = key => document.querySelector(`[aria-keyshortcuts=${key}]`).click()
+      press('r')
+      press('p')
+    }""")
+    game.drag((318, 301), (520, 274))
+
+
+with Game(GPU) as game:
+    game.open(WATCH)
+    draw_at_start(game)
+    expect_no_change(game, "a paused round")
