@@ -30,8 +30,8 @@ WATCH = """
 def look(game):
     """Reading a canvas's own pixels would take it off the GPU, so this takes a screenshot."""
     box = game.ask("document.querySelector('.field').getBoundingClientRect().toJSON()")
-    inside = {"x": box["x"] + 9, "y": box["y"] + 9, "width": box["width"] - 18, "height": box["height"] - 18}
-    return game.call("Page.captureScreenshot", clip={**inside, "scale": 1})["data"]
+    clip = {side: box[side] for side in ["x", "y", "width", "height"]}
+    return game.call("Page.captureScreenshot", clip={**clip, "scale": 1})["data"]
 
 
 def settled_look(game):
@@ -73,7 +73,39 @@ def draw_at_start(game):
     game.drag((318, 301), (520, 274))
 
 
+def saved_picture(game):
+    game.ask("picture = null")
+    game.click("Save picture")
+    game.wait_until("!!picture")
+    return game.ask("""picture.arrayBuffer()
+      .then(bytes => crypto.subtle.digest('SHA-256', bytes))
+      .then(digest => new Uint8Array(digest).join())""")
+
+
 with Game(GPU) as game:
     game.open(WATCH)
+    game.call("Page.setDownloadBehavior", behavior="deny")
     draw_at_start(game)
     expect_no_change(game, "a paused round")
+
+    # The round goes on through another reset, and takes its usual 482 ticks.
+    game.click("Pause")
+    game.click("Fast")
+    reset_graphics(game)
+    game.wait_until("!!document.querySelector('#trails')")
+    assert game.texts("h2, #summary") == ["All 150 ants are home!", "It took them 16 seconds."]
+    picture = saved_picture(game)
+    expect_no_change(game, "the picture of the trails")
+    assert saved_picture(game) == picture, "the picture is different when it's saved"
+
+    # The nest is left selected, on the mill, which is marked for it.
+    game.click("My levels")
+    game.click("Copy this level")
+    game.wait_for_field()
+    game.drag((690, 250), (330, 300))
+    expect_no_change(game, "the editor")
+
+    game.click("Undo")
+    game.click("Play")
+    draw_at_start(game)
+    expect_no_change(game, "a made level")
