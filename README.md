@@ -199,6 +199,8 @@ These are only tested:
 - Spotting a new mill, and all that the page shows, saves and does with a pointer, a finger or the
   keys. A mouse draws only while its left button is down, and only the tool that began a stroke can
   carry it on.
+- After the browser resets its graphics, the field, the editor's field and the picture of the trails
+  are drawn again just as they were, and the round or the level carries on.
 - The field has room in windows from 320 by 200 pixels up.
 - The chimes play after any click, unless the sound is off. Nothing checks how they sound.
 

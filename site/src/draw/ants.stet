@@ -1,4 +1,4 @@
-// The ants. Each frame of their gait is drawn once, on a sheet, and stamped from there.
+// The ants. Each frame of their gait is drawn on a sheet, and stamped from there.
 import browser
 import math { tau }
 
@@ -21,6 +21,14 @@ pub fn AntSheet.new() -> AntSheet? {
   canvas.width = frames * size * density
   canvas.height = size * density
   pen = try canvas.get_context("2d")
+  draw_frames(pen)
+
+  // A reset of the browser's graphics wipes this canvas too, though it isn't on the page.
+  canvas.on_contextrestored(_ => draw_frames(pen))
+  AntSheet { canvas }
+}
+
+fn draw_frames(pen: Pen) {
   pen.line_cap = :round
   for frame in 0..frames {
     pen.set_transform(
@@ -34,8 +42,6 @@ pub fn AntSheet.new() -> AntSheet? {
     draw_legs(pen, (F64(frame) * tau / F64(frames)).sin() * 1.5)
     draw_body(pen)
   }
-
-  AntSheet { canvas }
 }
 
 // `progress` is how much of their latest step the ants have taken, from 0 to 1.

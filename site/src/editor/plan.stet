@@ -33,7 +33,7 @@ pub view Plan(layout: Layout) {
       tabindex="0"
       on.keydown={tools.press_key(event, camera_for(document.element("canvas#plan")).is_turned())}
       on.blur={tools.cancel()}
-      on.mount={follow_size(element)}
+      on.mount={keep_fresh(element)}
       on.pointerdown={tools.press(event)}
       on.pointermove={tools.move(event)}
       on.pointerup={tools.lift(event)}
@@ -42,11 +42,14 @@ pub view Plan(layout: Layout) {
   </div>
 }
 
-fn follow_size(canvas: HTMLCanvasElement) {
+// A canvas is wiped when its size changes, and when the browser resets its graphics.
+fn keep_fresh(canvas: HTMLCanvasElement) {
   ResizeObserver(_ => {
     sharpen(canvas)
     paint(canvas)
   }).observe(canvas)
+
+  canvas.on_contextrestored(_ => paint(canvas))
 }
 
 fn paint(canvas: HTMLCanvasElement) {
