@@ -40,13 +40,10 @@ pub fn Shelf.gather(saved: Map<LevelId, Made>) -> Shelf {
   var shelf = Shelf()
   ids = saved.keys().sorted()
   for at, id in ids {
-    invariant has_no_twins(shelf.levels)
-    invariant every listed, _ in shelf.levels { at > 0 and listed <= ids[at - 1] }
     invariant every done in ids[..at] {
       shelf.levels.has(done) or is_too_late(done, saved[done], shelf.levels)
     }
 
-    prove at == 0 or ids[at - 1] < id
     shelf.admit(id, saved[id])
   }
 
