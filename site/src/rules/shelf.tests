@@ -1,4 +1,5 @@
 import ./fixtures { exit, played, ring_copy, won_ring }
+import ./layout { plain_field }
 
 fn ring_copies(count: Int) -> Shelf {
   var shelf = Shelf()
@@ -23,4 +24,20 @@ test "a link adds its level once, and a full shelf takes nothing until a level i
   shelf.remove(7)
   expect shelf.receive(sent) == 20 and shelf.receive(sent) == 20 and shelf.levels.size == 20
   expect shelf.receive(Made { ..sent, name: "Another" }) is none
+}
+
+test "of the levels that tabs saved at once, only a second link to the very same one is left out" {
+  own = won_ring()
+  sent = Made { ..own, is_received: true }
+  (renamed, edited) = (Made { ..sent, name: "Other" }, Made { ..sent, layout: plain_field })
+  saved = Map.of([(9, sent), (7, own), (8, own), (5, sent), (6, renamed), (4, edited)], it => it)
+  expect Shelf.gather(saved).levels.keys() == [4, 5, 6, 7, 8]
+}
+
+test "a level is numbered after those that are there, even if the clock has gone back" {
+  var shelf = Shelf()
+  shelf.skip_to(20, 7)
+  expect shelf.add(won_ring()) == 20_000_007
+  shelf.skip_to(10, 3)
+  expect shelf.add(won_ring()) == 20_000_011
 }
