@@ -22,10 +22,14 @@ class QuietHandler(http.server.SimpleHTTPRequestHandler):
 class Game:
     """Use it in a `with`, and call `open` for each visit. Places are in the field's own units."""
 
-    def __init__(self, flags=()):
+    def __init__(self, flags=(), is_timed=False):
         self.flags = flags
+        self.is_timed = is_timed
 
     def __enter__(self):
+        # Scripts run side by side, but one that times the game needs the processor to itself.
+        self.turn = open(__file__)
+        fcntl.flock(self.turn, fcntl.LOCK_EX if self.is_timed else fcntl.LOCK_SH)
         self.profile = tempfile.mkdtemp()
         self.start_chromium()
         handler = functools.partial(QuietHandler, directory=os.environ["SITE"])
@@ -75,6 +79,7 @@ class Game:
         self.chromium.wait()
         self.watchdog.cancel()
         self.server.shutdown()
+        self.turn.close()
         shutil.rmtree(self.profile, ignore_errors=True)
 
     def call(self, method, **params):

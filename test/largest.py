@@ -12,7 +12,7 @@ def figure(name):
     return f"parseInt(document.querySelector('#{name}').textContent)"
 
 
-with Game() as game:
+with Game(is_timed=True) as game:
     game.open(query=f"?level={CODE}")
     game.wait_until(f"{figure('home')} + {figure('marching')} == 450")
     game.press("r", 82)
