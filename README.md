@@ -97,7 +97,7 @@ goes for "My levels" and for the eight levels' stars. Opening a link saves over 
   but it isn't kept, and its results say so. Its replay is of the version that it was played on. If
   the change is undone before the round ends, the round is kept.
 - Levels and stars that an earlier version of the game saved still open. That version doesn't see
-  what this one saves.
+  what this one saves, so a tab that's still running it should be reloaded.
 
 ## Its rules
 
@@ -177,7 +177,7 @@ the page shows and saves what the rules say.
 These are only tested:
 
 - Two tabs that save without seeing each other leave what they would have by taking turns. That's
-  tried on every pair of nine deeds, with 3 levels kept and with 19, and on links in real tabs.
+  tried on every pair of ten deeds, with 4 levels kept and with 19, and on links in real tabs.
 - A made level is as it now stands after each of eight ways of starting it, and a round on an older
   version says that it wasn't kept.
 - Undo asks just when a solution would go, and declining changes nothing.

@@ -10,7 +10,7 @@ import ./rules/progress { Best, Progress }
 import ./rules/round { Round }
 import ./rules/shelf { Entry, LevelId, Shelf, spread }
 
-// Earlier versions of the game saved everything in these two, which are now only read.
+// Earlier versions of the game saved everything in these two. The keys below take precedence.
 live old_progress = storage.slot("ant-mill.progress", Progress {})
 live old_shelf = storage.slot("ant-mill.levels", Shelf())
 
@@ -81,5 +81,9 @@ fn change<R: Owned>(make_change: pure fn(edit Shelf) -> R) -> R {
 }
 
 fn erase(id: LevelId) {
-  @entries.set("{id}", if @old_shelf.value.levels.has(id) { Entry { level: none } } else { none })
+  if not @old_shelf.value.levels.has(id) { return @entries.set("{id}", none) }
+
+  // This frees its room. Another tab could write it back there, so it's marked as deleted too.
+  @old_shelf.change(it => it.remove(id))
+  @entries.set("{id}", Entry { level: none })
 }

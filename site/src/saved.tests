@@ -71,6 +71,7 @@ test "an earlier version's levels keep their order, and their edits and deletion
   tab.reload()
   tab.click("My levels")
   expect tab.texts(css(".about strong")) == ["Renamed", "Old 2", "The Ring"]
+  expect not storage_of(tab).values().any(text => text?.contains("Old 0") == true)
 }
 
 test "a tab says so if another took the last place first, and its level doesn't come up later" {
@@ -117,7 +118,17 @@ test "a level that the browser has no room for is said to be unsaved, until a la
 }
 
 // Each way to save something. No two are about the same level, except that one link comes twice.
-type Deed = win_first | win_second | win | rename | make | receive | receive_too | other | delete
+type Deed =
+  | win_first
+  | win_second
+  | win
+  | rename
+  | make
+  | receive
+  | receive_too
+  | other
+  | delete
+  | delete_other
 
 fn carry_out(tab: BrowserTab, deed: Deed) {
   match deed {
@@ -140,6 +151,7 @@ fn carry_out(tab: BrowserTab, deed: Deed) {
     :receive | :receive_too => tab.visit(link_to(Made { ..won_ring(), name: "One" }))
     :other => tab.visit(link_to(Made { ..won_ring(), name: "Two" }))
     :delete => click_all(tab, ["My levels", "Delete Old 2", "Delete"])
+    :delete_other => click_all(tab, ["My levels", "Delete Old 3", "Delete"])
   }
 
   wait(400ms)
@@ -164,7 +176,8 @@ fn Holdings.apply(edit self, deed: Deed) {
     :make => @add("My level")
     :receive | :receive_too => @add("One")
     :other => @add("Two")
-    :delete => _ = @rows.remove(2)
+    :delete => @rows.retain(row => row.0 != "Old 2")
+    :delete_other => @rows.retain(row => row.0 != "Old 3")
   }
 }
 
@@ -190,7 +203,7 @@ fn writes_of(deed: Deed, levels: [Made]) -> Map<Text, Text?> {
 
 test "whatever two tabs save without seeing each other, it's as if they had taken turns" {
   set_time_limit(300s)
-  levels = old_levels(each(3, 19))
+  levels = old_levels(each(4, 19))
   writes = Deed.all.map(deed => writes_of(deed, levels))
   tab = open_in("both", "/", levels: levels)
   tab.click("My levels")
