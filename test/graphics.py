@@ -41,6 +41,22 @@ def settled_look(game):
     return latest
 
 
+# Given the very same calls, Chromium now and then smooths the edges of small shapes differently,
+# by up to 22 in a channel. Each canvas has marks that stand out by over twice this limit.
+SMOOTHING = 48
+
+
+def are_alike(game, one, other):
+    return game.ask(f"""Promise.all({[one, other]}.map(async png => {{
+      const bytes = Uint8Array.from(atob(png), letter => letter.charCodeAt(0))
+      const image = await createImageBitmap(new Blob([bytes]))
+      const canvas = new OffscreenCanvas(image.width, image.height)
+      const pen = canvas.getContext('2d', {{ willReadFrequently: true }})
+      pen.drawImage(image, 0, 0)
+      return pen.getImageData(0, 0, image.width, image.height).data
+    }})).then(([one, other]) => one.every((it, i) => Math.abs(it - other[i]) <= {SMOOTHING}))""")
+
+
 def reset_graphics(game):
     game.ask("restored = 0")
     tab, game.session = game.session, None
@@ -53,13 +69,13 @@ def expect_no_change(game, screen):
     before, words = settled_look(game), game.texts("main")
     reset_graphics(game)
     deadline = time.monotonic() + 20
-    while (after := look(game)) != before and time.monotonic() < deadline:
+    while not are_alike(game, before, after := look(game)):
+        if time.monotonic() > deadline:
+            pathlib.Path("tmp").mkdir(exist_ok=True)
+            for name, picture in [("before", before), ("after", after)]:
+                pathlib.Path(f"tmp/reset-{name}.png").write_bytes(base64.b64decode(picture))
+            raise AssertionError(f"{screen} looks different: see tmp/reset-*.png")
         time.sleep(0.2)
-    if after != before:
-        pathlib.Path("tmp").mkdir(exist_ok=True)
-        for name, picture in [("before", before), ("after", after)]:
-            pathlib.Path(f"tmp/{name}-reset.png").write_bytes(base64.b64decode(picture))
-    assert after == before, f"{screen} looks different: see tmp/before-reset.png and after-reset.png"
     assert game.texts("main") == words, f"{screen} says something else"
 
 
