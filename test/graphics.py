@@ -15,6 +15,8 @@ GPU = [
     "--enable-gpu-rasterization",
     "--disable-gpu-process-crash-limit",
     "--force-prefers-reduced-motion",
+    # Such a GPU is slow, so it has a small field to draw.
+    "--window-size=820,700",
 ]
 
 WATCH = """
