@@ -99,6 +99,14 @@ goes for "My levels" and for the eight levels' stars. Opening a link saves over 
 - Levels and stars that an earlier version of the game saved still open. That version doesn't see
   what this one saves, so a tab that's still running it should be reloaded.
 
+## Known limits
+
+- A hint stops showing a stroke once any stroke has been drawn from within 35 units of its start.
+- A kept level that can't be read is left out of "My levels", with no warning.
+- Pressing Delete during a mouse drag in the editor removes the piece that was selected before.
+- A round runs on while "My levels" is open over it.
+- On a simulated touch screen, a second finger can't press Take back during a stroke.
+
 ## Its rules
 
 These are proved, for every level and every way of playing. The proofs are about the code in
