@@ -28,6 +28,12 @@ pub fn play_out(edit round: Round) {
   while not round.is_over() { round.advance() }
 }
 
+// Draws a whole stroke through some points, within one tick.
+pub fn draw_at_once(edit round: Round, points: [Point]) {
+  if not round.begin_stroke(points[0]) { return }
+  for target in points[1..] { round.extend_stroke(target) }
+}
+
 // Draws a stroke while the ants march on, at about a dab to each tick.
 pub fn draw_by_hand(edit round: Round, points: [Point]) {
   if not round.begin_stroke(points[0]) { return }
@@ -53,7 +59,7 @@ pub const stray: List<Point> = [point(15, 15), point(35, 15)]
 pub fn played(level: Level, strokes: [List<Point>], tick: Int = 0) -> Round {
   var round = Round(level)
   wait_ticks(edit round, tick)
-  for points in strokes { round.draw_stroke(points) }
+  for points in strokes { draw_at_once(edit round, points) }
   play_out(edit round)
   round
 }

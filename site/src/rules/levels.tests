@@ -1,6 +1,6 @@
 import random
 
-import ./fixtures { draw_by_hand, play_out, wait_ticks }
+import ./fixtures { draw_at_once, draw_by_hand, play_out, wait_ticks }
 import ./outcome { outcome_of }
 import ./round { Round, longest_wait, ticks_per_second }
 
@@ -8,7 +8,7 @@ test "each level's hint can be drawn in full, and earns three stars" {
   level = levels[each(0..levels.size)]
   var round = Round(level)
   for points in level.hint {
-    round.draw_stroke(points)
+    draw_at_once(edit round, points)
     expect round.dabs[round.dabs.size - 1].place.is_within(14, points[points.size - 1])
   }
 
@@ -35,7 +35,7 @@ test "drawn exactly but late, in a pause, each hint earns three stars nine times
   var won = 0
   for attempt in 0..20 {
     var round = late_round(level, attempt)
-    for points in level.hint { round.draw_stroke(points) }
+    for points in level.hint { draw_at_once(edit round, points) }
     if wins(edit round) { won += 1 }
   }
 

@@ -2,7 +2,7 @@ import random
 import sha256
 
 import ./ant { Ant }
-import ./fixtures { draw_by_hand, wait_ticks }
+import ./fixtures { draw_at_once, draw_by_hand, wait_ticks }
 import ./geometry { cell_count, field_height, field_width, full_turn, grains }
 import ./levels { levels }
 
@@ -22,7 +22,7 @@ fn replayed(recording: Recording, until: Int) -> Round {
 test "whatever the player does, their link plays out to the very same round" (moves: [Move; 5]) {
   set_time_limit(120s)
   var round = Round(levels[0])
-  round.draw_stroke([point(318, 301), point(350, 298)])
+  draw_at_once(edit round, [point(318, 301), point(350, 298)])
   for move in moves {
     match move {
       :wait(ticks) => for _ in 0..ticks / 16 { round.advance() }
@@ -41,7 +41,7 @@ test "a replay has a stroke from the last tick of the wait, and one from the las
   wait_ticks(edit round, longest_wait - 1)
   draw_by_hand(edit round, [point(600, 420), point(700, 420)])
   wait_ticks(edit round, round.ticks_left() - 1)
-  round.draw_stroke([point(318, 301), point(520, 274)])
+  draw_at_once(edit round, [point(318, 301), point(520, 274)])
   round.advance()
   expect round.is_over() and round.drops_left() == 1 and round.dabs.last()?.tick == 2698
 
@@ -150,7 +150,7 @@ fn samples() -> List<Recording> {
   }
 
   var handrail = Round(levels[3])
-  handrail.draw_stroke(levels[3].hint[0])
+  draw_at_once(edit handrail, levels[3].hint[0])
   recordings.push(Recording { level: 3, dabs: handrail.dabs })
 
   last = longest_wait - 1

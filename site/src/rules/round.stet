@@ -190,9 +190,3 @@ pub fn Round.extend_stroke(edit self, target: Point) {
     if not @lay(Dab { tick: @tick, place, step: last.step + 1 }) { return }
   }
 }
-
-// Draws a whole stroke through some points, within one tick.
-pub fn Round.draw_stroke(edit self, points: [Point]) {
-  if not @begin_stroke(points.first() else return) { return }
-  for target in points[1..] { @extend_stroke(target) }
-}

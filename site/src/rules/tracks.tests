@@ -1,4 +1,4 @@
-import ./fixtures { clearing, wait_ticks }
+import ./fixtures { draw_at_once, clearing, wait_ticks }
 import ./geometry { circle, direction, turned }
 import ./level { Level }
 import ./levels { levels }
@@ -16,7 +16,7 @@ fn watch(edit round: Round, ticks: Int) -> Tracks {
 test "tracks begin with the first stroke, and end at the nest" {
   var round = Round(clearing())
   expect watch(edit round, 40).paths.all(path => path.is_empty())
-  round.draw_stroke([point(300, 310), point(500, 310)])
+  draw_at_once(edit round, [point(300, 310), point(500, 310)])
   tracks = watch(edit round, 600)
   expect tracks.paths.size == 140
   expect tracks.arrivals.map(arrival => arrival.ant.id).sorted() == List.filled_by(140, id => id)
@@ -25,20 +25,20 @@ test "tracks begin with the first stroke, and end at the nest" {
 
 test "the mill that a level begins with isn't a new one" {
   var round = Round(clearing())
-  round.draw_stroke([point(700, 600), point(750, 600)])
+  draw_at_once(edit round, [point(700, 600), point(750, 600)])
   expect watch(edit round, 600).new_mills(round) == []
 }
 
 test "strokes that curl back on themselves start a new mill, which is found where it is" {
   var round = Round(Level { ..clearing(), drops: 3, nest: circle(100, 100, 40) })
-  round.draw_stroke([point(300, 310), point(500, 310)])
+  draw_at_once(edit round, [point(300, 310), point(500, 310)])
   curl = List.filled_by(19, i => {
     outward = direction(turned(540, i * 40))
     point(500 + outward.x * 50 / 256, 360 + outward.y * 50 / 256)
   })
 
-  round.draw_stroke(curl[..10])
-  round.draw_stroke(curl[9..])
+  draw_at_once(edit round, curl[..10])
+  draw_at_once(edit round, curl[9..])
   [mill] = watch(edit round, 600).new_mills(round) else panic("there should be one mill")
   expect mill.center.is_within(20, point(500, 360)) and 35 < mill.radius < 65
 }
@@ -52,7 +52,7 @@ test "a path that only crosses itself isn't a loop" {
 
 test "all 300 ants of The Great March are followed, each along its own path" {
   var round = Round(levels[7])
-  round.draw_stroke([point(700, 600), point(750, 600)])
+  draw_at_once(edit round, [point(700, 600), point(750, 600)])
   var again = copy round
   paths = watch(edit round, 40).paths
   expect paths.size == 300 and paths.all(path => path.size == 10)
