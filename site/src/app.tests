@@ -1,6 +1,8 @@
 import test_tabs { css, role, wait }
 
-import ./player { drag, draw_exit, figure, has_ants, has_scent, open_game, scores }
+import ./onlooker { figure, has_ants, has_scent, scores }
+import ./player { drag, draw_exit }
+import ./visitor { open_game }
 
 with test_tabs
 

@@ -1,7 +1,9 @@
 import test_tabs { css, role, wait }
 
-import ./maker { edit_ring, run_to_end }
-import ./player { drag, draw_exit, draw_slip, figure, has_scent, open_game, pause_at_start, scores }
+import ./maker { edit_ring }
+import ./onlooker { figure, has_scent, scores }
+import ./player { drag, draw_exit, draw_slip, pause_at_start, run_to_end }
+import ./visitor { open_game }
 
 with test_tabs
 

@@ -1,6 +1,7 @@
 import test_tabs { BrowserTab, css, wait }
 
-import ./player { figure, has_scent, open_game }
+import ./onlooker { figure, has_scent }
+import ./visitor { open_game }
 
 with test_tabs
 

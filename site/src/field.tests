@@ -1,9 +1,11 @@
 import test_tabs { BrowserTab, css, wait }
 
-import ./maker { link_to, open_in, play_stroke }
-import ./player { drag, draw_exit, figure, has_scent, open_game }
+import ./maker { link_to }
+import ./onlooker { figure, has_scent }
+import ./player { drag, draw_exit, play_stroke }
 import ./rules/fixtures { won_ring }
 import ./rules/made { Made }
+import ./visitor { open_game, open_in }
 
 with test_tabs
 

@@ -1,23 +1,21 @@
 import test_tabs { BrowserTab, css, wait }
 
-import ./maker {
-  click_all, edit_ring, keep_elsewhere, kept, link_to, open_in, play_stroke, run_to_end, shows_hint,
-}
-import ./player {
-  drag, draw_exit, draw_slip, figure, has_ants, has_scent, open_game, pause_at_start, pixel, scores,
-}
-import ./rules/fixtures { exit, played, ring_copy, stray, won_ring }
+import ./maker { edit_ring, keep_elsewhere, kept, link_to }
+import ./onlooker { color, figure, has_ants, has_scent, scores, shows_hint }
+import ./player { drag, draw_exit, draw_slip, pause_at_start, pixel, play_stroke, run_to_end }
+import ./rules/fixtures { exit, played, ring_copy, slip, won_ring }
 import ./rules/geometry { point }
 import ./rules/layout { Layout }
 import ./rules/levels { levels }
 import ./rules/recording { from_code }
+import ./visitor { click_all, open_game, open_in }
 
 with test_tabs
 
 // This nest is so near the ring that every ant is home by tick 1246, with no stroke at all.
 fn doorstep() -> Made {
   var level = Made { name: "Doorstep", layout: Layout { ..ring_copy(), nest: point(489, 400) } }
-  level.record(played(level.level(), [stray], tick: 1300))
+  level.record(played(level.level(), [slip], tick: 1300))
   level
 }
 
@@ -101,7 +99,7 @@ test "a stroke that's taken back earns the third star, and Z leaves the results 
   expect figure(tab, "drops") == 1 and tab.is_disabled("Take back")
   run_to_end(tab)
   expect scores(tab) == ["150", "0", "1", "29 s"]
-  expect linked_dabs(tab) == played(levels[0], [exit, stray]).dabs
+  expect linked_dabs(tab) == played(levels[0], [exit, slip]).dabs
 }
 
 test "a slip that's taken back in a running round isn't in its link, even if ants followed it" {
@@ -207,7 +205,7 @@ test "a level that comes back and can't be played is in the editor, with its fau
   click_all(tab, delete_a_new_level)
   wait(200ms)
   expect tab.texts(css("#level")) == ["Editing The Ring"] and tab.is_disabled("Play")
-  tint = player.color(tab, 330, 512)
+  tint = color(tab, 330, 512)
   expect tint.r > tint.g + 100 and tab.count(css(".advice.alarm")) == 1
 }
 

@@ -1,7 +1,9 @@
 import test_tabs { BrowserTab, css, wait }
 
-import ./player { drag, figure, has_scent, open_game, pause_at_start, pixel, point_to, scores }
+import ./onlooker { figure, has_scent, scores }
+import ./player { drag, pause_at_start, pixel, point_to }
 import ./rules/recording { from_code }
+import ./visitor { open_game }
 
 with test_tabs
 

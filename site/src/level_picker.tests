@@ -1,6 +1,8 @@
 import test_tabs { css, wait }
 
-import ./player { color, draw_exit, has_scent, open_game, scores }
+import ./onlooker { color, has_scent, scores }
+import ./player { draw_exit, pixel }
+import ./visitor { open_game }
 
 with test_tabs
 
@@ -14,7 +16,7 @@ test "choosing a level in the middle of a round starts that level afresh" {
   expect has_scent(tab, 190, 615) and not has_scent(tab, 480, 280)
 
   // The scenery is this level's too, with a puddle where the first has none.
-  puddle = tab.color_at(css("#scenery"), player.pixel(tab, 830), player.pixel(tab, 210))
+  puddle = tab.color_at(css("#scenery"), pixel(tab, 830), pixel(tab, 210))
   expect puddle.b > puddle.r + 40
 }
 

@@ -1,12 +1,14 @@
 import test_tabs { becomes_true, css, wait }
 
-import ./maker { kept, link_to, open_in, play_stroke, run_to_end, shows_hint }
-import ./player { draw_exit, figure, scores }
-import ./rules/fixtures { exit, played, ring_copy, won_ring }
+import ./maker { kept, link_to }
+import ./onlooker { figure, scores, shows_hint }
+import ./player { draw_exit, pixel, play_stroke, run_to_end }
+import ./rules/fixtures { exit, played, ring_copy, slip, won_ring }
 import ./rules/geometry { point }
 import ./rules/layout { Layout }
 import ./rules/made { Made }
 import ./rules/progress { Best }
+import ./visitor { open_in }
 
 with test_tabs
 
@@ -23,7 +25,7 @@ test "a friend can play a level, see its hint and solution, and send a replay on
 
   friend.visit(link)
   expect kept(friend).map(level => level.best) == [Best { stars: 0, home: 0 }]
-  play_stroke(friend, points: [(15, 15), (35, 15)])
+  play_stroke(friend, stroke: slip)
   friend.click("Copy link")
   third = open_in("third", friend.copied() else "")
   run_to_end(third)
@@ -66,7 +68,7 @@ test "a level that has the name of one of the eight still has its own scenery" {
   var made = Made { name: "The Ring", layout: Layout { ..ring_copy(), puddles: [] } }
   made.record(played(made.level(), [exit]))
   tab = open_in("friend", link_to(made))
-  (x, y) = (player.pixel(tab, 150), player.pixel(tab, 635))
+  (x, y) = (pixel(tab, 150), pixel(tab, 635))
   soil = tab.color_at(css("#scenery"), x, y)
   tab.click("Level 1, The Ring")
   wait(200ms)

@@ -1,10 +1,12 @@
 import test_tabs { BrowserTab, css }
 
-import ./maker { kept, link_to, open_in, play_stroke }
-import ./player { open_game, scores }
+import ./maker { kept, link_to }
+import ./onlooker { scores }
+import ./player { play_stroke }
 import ./rules/fixtures { ring_copy, won_ring }
 import ./rules/geometry { point }
 import ./rules/layout { Layout }
+import ./visitor { open_game, open_in }
 
 with test_tabs
 

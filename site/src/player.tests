@@ -1,17 +1,11 @@
 // What the page tests do with the field, in its own units.
-import test_tabs { BrowserTab, TestColor, css, open_blank_tab, wait }
+import test_tabs { BrowserTab, css, wait }
+
+import ./rules/fixtures { exit, slip }
+import ./rules/geometry { Point }
 
 // The top canvas, in a round or in the editor.
-const field = "#ants, #plan"
-
-// Few frames keep a long round quick to test, and the ticks come at the same rate anyway.
-pub fn open_game(address: Str = "/") -> BrowserTab {
-  tab = open_blank_tab()
-  tab.set_frame_rate(5)
-  tab.visit(address)
-  wait(400ms)
-  tab
-}
+pub const field = "#ants, #plan"
 
 pub fn pixel(tab: BrowserTab, units: Int) -> F64 {
   box = tab.bounding_box(css(field))
@@ -31,11 +25,11 @@ pub fn drag(tab: BrowserTab, points: [(Int, Int)]) {
   tab.pointer_up()
 }
 
-// This stroke leaves the first level's mill for its nest.
-pub fn draw_exit(tab: BrowserTab) { drag(tab, [(318, 301), (520, 274)]) }
+fn drag_along(tab: BrowserTab, stroke: [Point]) { drag(tab, stroke.map(it => (it.x, it.y))) }
 
-// This one is far from any ant.
-pub fn draw_slip(tab: BrowserTab) { drag(tab, [(15, 15), (35, 15)]) }
+pub fn draw_exit(tab: BrowserTab) { drag_along(tab, exit) }
+
+pub fn draw_slip(tab: BrowserTab) { drag_along(tab, slip) }
 
 // Starts the round afresh, and pauses it before its first tick.
 pub fn pause_at_start(tab: BrowserTab) {
@@ -43,28 +37,15 @@ pub fn pause_at_start(tab: BrowserTab) {
   tab.click("Pause")
 }
 
-pub fn color(tab: BrowserTab, x: Int, y: Int) -> TestColor {
-  tab.color_at(css(field), pixel(tab, x), pixel(tab, y))
+// Draws one stroke at tick 0, and lets the round run to its end.
+pub fn play_stroke(tab: BrowserTab, stroke: [Point] = exit) {
+  pause_at_start(tab)
+  drag_along(tab, stroke)
+  tab.click("Pause")
+  run_to_end(tab)
 }
 
-pub fn has_scent(tab: BrowserTab, x: Int, y: Int) -> Bool {
-  wait(200ms)
-  tint = color(tab, x, y)
-
-  // The hint is pure white.
-  tint.a > 90 and tint.r < 255
-}
-
-// Whether there's any amber in a small square round a place.
-pub fn has_ants(tab: BrowserTab, x: Int, y: Int) -> Bool {
-  List
-    .filled_by(36, i => color(tab, x - 12 + i % 6 * 5, y - 12 + i / 6 * 5))
-    .any(tint => tint.r > tint.b + 80)
-}
-
-// The scoreboard's home, marching, drops and time.
-pub fn scores(tab: BrowserTab) -> List<Text> { tab.texts(css("#home, #marching, #drops, #time")) }
-
-pub fn figure(tab: BrowserTab, id: Str) -> Int {
-  tab.texts(css("#{id}"))[0].cut(' ').0.to_int() else panic("#{id} isn't a number")
+pub fn run_to_end(tab: BrowserTab) {
+  tab.click("Fast")
+  while tab.count(css("#trails")) == 0 { wait(1s) }
 }

@@ -1,7 +1,9 @@
 import math
 import test_tabs { BrowserTab, TestColor, becomes_true, css, wait }
 
-import ./player { drag, draw_exit, figure, open_game, scores }
+import ./onlooker { figure, scores }
+import ./player { drag, draw_exit }
+import ./visitor { open_game }
 
 with test_tabs
 

@@ -1,8 +1,9 @@
 import test_tabs { BrowserTab, css, wait }
 
-import ./maker { click_all, keep_elsewhere, kept, link_to, open_in, play_stroke, run_to_end }
-import ./player { drag, draw_exit, open_game }
+import ./maker { keep_elsewhere, kept, link_to }
+import ./player { drag, draw_exit, play_stroke, run_to_end }
 import ./rules/fixtures { ring_copy, won_ring }
+import ./visitor { click_all, open_game, open_in }
 
 with test_tabs
 

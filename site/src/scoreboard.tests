@@ -1,6 +1,6 @@
 import test_tabs { css, wait }
 
-import ./player { open_game }
+import ./visitor { open_game }
 
 with test_tabs
 

@@ -1,7 +1,9 @@
 import test_tabs { BrowserTab, css, role, wait }
 
-import ./player { drag, draw_exit, figure, open_game, point_to, scores }
+import ./onlooker { figure, scores }
+import ./player { drag, draw_exit, point_to }
 import ./rules/recording { from_code }
+import ./visitor { open_game }
 
 with test_tabs
 

@@ -1,5 +1,6 @@
 import test_tabs
-import ./player { open_game }
+
+import ./visitor { open_game }
 
 test "sound that's turned off stays off after a reload" with test_tabs {
   tab = open_game()

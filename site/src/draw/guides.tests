@@ -1,8 +1,10 @@
 import test_tabs { BrowserTab, wait }
 
-import ../player { color, drag, figure, open_game, point_to }
+import ../onlooker { color, figure }
+import ../player { drag, point_to }
 import ../rules/geometry { point }
 import ../rules/levels { levels }
+import ../visitor { open_game }
 
 with test_tabs
 

@@ -1,10 +1,10 @@
 import test_tabs { BrowserTab, css }
 
-import ../maker {
-  click_all, edit_ring, keep_elsewhere, kept, link_to, open_in, play_stroke, run_to_end, shows_hint,
-}
-import ../player { draw_exit, open_game, scores }
+import ../maker { edit_ring, keep_elsewhere, kept, link_to }
+import ../onlooker { scores, shows_hint }
+import ../player { draw_exit, play_stroke, run_to_end }
 import ../rules/fixtures { ring_copy, won_ring }
+import ../visitor { click_all, open_game, open_in }
 
 with test_tabs
 

@@ -1,10 +1,12 @@
 import test_tabs { BrowserTab, css, role, wait }
 
-import ../maker { edit_ring, kept, open_in, play_stroke, run_to_end }
-import ../player { color, drag, open_game, pixel, point_to, scores }
+import ../maker { edit_ring, kept }
+import ../onlooker { color, scores }
+import ../player { drag, pixel, play_stroke, point_to, run_to_end }
 import ../rules/fixtures { ring_copy, won_ring }
 import ../rules/geometry { point }
 import ../rules/layout { PlacedMill }
+import ../visitor { open_game, open_in }
 
 with test_tabs
 

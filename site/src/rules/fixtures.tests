@@ -53,7 +53,7 @@ pub fn ring_copy() -> Layout { layout_of(levels[0]) else panic("The Ring can't b
 
 // This stroke leaves The Ring's mill for its nest, and this one is far from any ant.
 pub const exit: List<Point> = [point(318, 301), point(520, 274)]
-pub const stray: List<Point> = [point(15, 15), point(35, 15)]
+pub const slip: List<Point> = [point(15, 15), point(35, 15)]
 
 // A whole round, with all of its strokes drawn at one tick.
 pub fn played(level: Level, strokes: [List<Point>], tick: Int = 0) -> Round {

@@ -1,4 +1,4 @@
-import ./fixtures { exit, played, ring_copy, stray, won_ring }
+import ./fixtures { exit, played, ring_copy, slip, won_ring }
 import ./geometry { point }
 
 test "a copy of The Ring has no hint until it's won, and plays just as level 1 does" {
@@ -42,8 +42,8 @@ test "with the nest at (860, 420), the stroke gets 8 home and doesn't win" {
 
 test "the solution is the maker's first round with the most stars, and never a friend's" {
   var made = Made { name: "The Ring", layout: ring_copy() }
-  wasteful = played(made.level(), [exit, stray, stray])
-  (first, second) = (played(made.level(), [exit, stray]), played(made.level(), [exit]))
+  wasteful = played(made.level(), [exit, slip, slip])
+  (first, second) = (played(made.level(), [exit, slip]), played(made.level(), [exit]))
   made.record(wasteful)
   expect made.best.stars == 2 and made.hint().map(points => points.size) == [26, 3, 3]
 

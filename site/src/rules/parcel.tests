@@ -1,10 +1,10 @@
-import ./fixtures { exit, played, stray, won_ring }
+import ./fixtures { exit, played, slip, won_ring }
 import ./progress { Best }
 import ./sketch { Sketch }
 
 fn ring_parcel(has_replay: Bool = false) -> Parcel {
   made = won_ring()
-  replay: List<Dab>? = if has_replay { played(made.level(), [stray]).dabs } else { none }
+  replay: List<Dab>? = if has_replay { played(made.level(), [slip]).dabs } else { none }
   parcel_of(made, replay) else panic("it's been won")
 }
 

@@ -1,4 +1,4 @@
-import ./fixtures { exit, ring_copy, stray }
+import ./fixtures { exit, ring_copy, slip }
 import ./geometry { point }
 import ./layout { Layout }
 import ./levels { levels }
@@ -34,7 +34,7 @@ fn replayed(level: Level, dabs: [Dab], tick: Int) -> Run {
 test "once the only stroke is taken back, the clock waits for a first stroke again" {
   var play = Play(levels[0])
   expect not play.take_back()
-  draw(edit play, stray)
+  draw(edit play, slip)
   expect play.take_back() and play == Play(levels[0])
   run_to(edit play, 60)
   expect play.run.round.ticks_left() == 45 * 30
@@ -44,7 +44,7 @@ test "once the only stroke is taken back, the clock waits for a first stroke aga
 
 test "a drop that's taken back counts as spare, and an ended round keeps its strokes" {
   var play = Play(levels[0])
-  for points in [exit, stray, corner] { draw(edit play, points) }
+  for points in [exit, slip, corner] { draw(edit play, points) }
   var untouched = copy play
   expect play.take_back() and play.run.round.drops_left() == 1
   expect ending(edit play) == (150, 482, 3) and ending(edit untouched) == (150, 482, 2)
@@ -56,7 +56,7 @@ test "a slip at tick 60 that's taken back at tick 90 leaves no trace" {
   draw(edit play, exit)
   dabs = copy play.run.round.dabs
   run_to(edit play, 60)
-  draw(edit play, stray)
+  draw(edit play, slip)
   run_to(edit play, 90)
   expect play.take_back() and play.run == replayed(levels[0], dabs, 90)
   expect play.run.round.drops_left() == 2 and ending(edit play) == (150, 482, 3)
@@ -64,7 +64,7 @@ test "a slip at tick 60 that's taken back at tick 90 leaves no trace" {
 
 test "on a level with one drop, it can be spent again" {
   var play = Play(Layout { ..ring_copy(), drops: 1 }.level("One drop"))
-  draw(edit play, stray)
+  draw(edit play, slip)
   expect play.take_back()
   draw(edit play, exit)
   expect ending(edit play) == (150, 482, 2)
@@ -132,7 +132,7 @@ test "a round that would have been won by now without the slip ends when it's ta
 test "with its only stroke taken back after 45 seconds, a round is one that nobody played" {
   var play = Play(levels[0])
   run_to(edit play, 1300)
-  draw(edit play, stray)
+  draw(edit play, slip)
   run_to(edit play, 1400)
   expect play.take_back() and play.run.round.tick == longest_wait
   expect play.run.round.is_over() and not play.run.round.has_begun()
@@ -140,7 +140,7 @@ test "with its only stroke taken back after 45 seconds, a round is one that nobo
 
 test "a replay's strokes can't be taken back, or added to" {
   var play = Play(levels[0])
-  draw(edit play, stray)
+  draw(edit play, slip)
   var replay = Play.replay(levels[0], play.run.round.dabs)
   expect not replay.take_back() and not replay.begin_stroke(exit[0])
   expect replay.run == play.run
@@ -154,7 +154,7 @@ fn points_of(aim: Aim) -> List<Point> {
   match aim {
     :homeward => exit
     :away => astray
-    :far => stray
+    :far => slip
   }
 }
 

@@ -2,7 +2,7 @@ import random
 import sha256
 
 import ./ant { Ant }
-import ./fixtures { draw_at_once, draw_by_hand, wait_ticks }
+import ./fixtures { draw_at_once, draw_by_hand, exit, wait_ticks }
 import ./geometry { cell_count, field_height, field_width, full_turn, grains }
 import ./levels { levels }
 
@@ -41,7 +41,7 @@ test "a replay has a stroke from the last tick of the wait, and one from the las
   wait_ticks(edit round, longest_wait - 1)
   draw_by_hand(edit round, [point(600, 420), point(700, 420)])
   wait_ticks(edit round, round.ticks_left() - 1)
-  draw_at_once(edit round, [point(318, 301), point(520, 274)])
+  draw_at_once(edit round, exit)
   round.advance()
   expect round.is_over() and round.drops_left() == 1 and round.dabs.last()?.tick == 2698
 
