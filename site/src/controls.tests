@@ -1,7 +1,7 @@
 import test_tabs { css, role, wait }
 
 import ./maker { edit_ring }
-import ./onlooker { figure, has_scent, scores }
+import ./onlooker { figure, goals_met, has_scent, scores }
 import ./player { drag, draw_exit, draw_slip, pause_at_start, run_to_end }
 import ./visitor { open_game }
 
@@ -75,7 +75,7 @@ test "Take back is greyed out with no stroke, and Z works though fewer ants will
   expect scores(tab) == ["0", "150", "3", "45 s"] and tab.is_disabled("Take back")
   draw_exit(tab)
   run_to_end(tab)
-  expect scores(tab)[..3] == ["150", "0", "2"] and tab.count(css(".goals .met")) == 3
+  expect scores(tab)[..3] == ["150", "0", "2"] and goals_met(tab) == 3
 }
 
 test "Take back doesn't flicker while two strokes bring the ants home" {

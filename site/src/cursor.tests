@@ -1,22 +1,15 @@
-import test_tabs { BrowserTab, css, wait }
+import test_tabs { css, wait }
 
 import ./onlooker { figure, has_scent }
+import ./player { press_keys }
 import ./visitor { open_game }
 
 with test_tabs
 
-fn press_times(tab: BrowserTab, key: Str, times: Int) {
-  for _ in 0..times { tab.press(key) }
-}
-
 test "a round can be won by keyboard alone" {
   set_time_limit(120s)
   tab = open_game()
-  tab.focus(css("#ants"))
-  press_times(tab, "up", 7)
-  tab.press("enter")
-  press_times(tab, "right", 14)
-  press_times(tab, "up", 2)
+  press_keys(tab, [("up", 7), ("enter", 1), ("right", 14), ("up", 2)])
   expect figure(tab, "drops") == 3
   tab.press("enter")
   expect figure(tab, "drops") == 2 and has_scent(tab, 480, 280)
@@ -26,18 +19,11 @@ test "a round can be won by keyboard alone" {
 
 test "a stroke that's canceled, or that ends where it starts, costs nothing" {
   tab = open_game()
-  tab.focus(css("#ants"))
-  press_times(tab, "enter", 3)
-  press_times(tab, "right", 3)
-  tab.press("escape")
-  press_times(tab, "down", 3)
-  tab.press("enter")
+  press_keys(tab, [("enter", 3), ("right", 3), ("escape", 1), ("down", 3), ("enter", 1)])
   expect figure(tab, "drops") == 3
 
   // A restart forgets the start that was just marked.
-  tab.press("r")
-  press_times(tab, "left", 3)
-  tab.press("enter")
+  press_keys(tab, [("r", 1), ("left", 3), ("enter", 1)])
   expect figure(tab, "drops") == 3
 }
 

@@ -1,13 +1,15 @@
 import test_tabs { BrowserTab, css, wait }
 
 import ./maker { edit_ring, keep_elsewhere, kept, link_to }
-import ./onlooker { color, figure, has_ants, has_scent, scores, shows_hint }
-import ./player { drag, draw_exit, draw_slip, pause_at_start, pixel, play_stroke, run_to_end }
+import ./onlooker {
+  color, copied_round, figure, goals_met, has_ants, has_scent, level_stars, listed_standings,
+  listed_stars, picture_color, scenery_color, scores, shows_hint,
+}
+import ./player { drag, draw_exit, draw_slip, pause_at_start, play_stroke, run_to_end }
 import ./rules/fixtures { exit, played, ring_copy, slip, won_ring }
 import ./rules/geometry { point }
 import ./rules/layout { Layout }
 import ./rules/levels { levels }
-import ./rules/recording { from_code }
 import ./visitor { click_all, open_game, open_in }
 
 with test_tabs
@@ -44,18 +46,15 @@ test "ants that got home before a mill was set up again don't come back as ghost
 
 fn linked_dabs(tab: BrowserTab) -> List<Dab> {
   tab.click("Copy link")
-  from_code(tab.copied()?.cut('=').1 else "")?.dabs else panic("the link doesn't open")
+  copied_round(tab).dabs
 }
 
 // Whether the round's picture has a stroke that begins at a place.
 fn is_pictured(tab: BrowserTab, x: Int, y: Int) -> Bool {
   wait(200ms)
-  scale = tab.bounding_box(css("#trails")).width / 960.0
-  tint = tab.color_at(css("#trails"), F64(x) * scale, F64(y) * scale)
+  tint = picture_color(tab, x, y)
   (tint.r, tint.g, tint.b) == (95, 224, 208)
 }
-
-fn stars(tab: BrowserTab) -> Int { tab.count(css(".goals .met")) }
 
 // The page doesn't show a round's last tick, so rules/play.tests has those for the next few tests.
 test "with its only stroke taken back, a round stays paused, and then waits for a first stroke" {
@@ -73,7 +72,7 @@ test "with its only stroke taken back, a round stays paused, and then waits for 
   expect figure(tab, "time") == 45
   draw_exit(tab)
   run_to_end(tab)
-  expect scores(tab) == ["150", "0", "2", "29 s"] and stars(tab) == 3
+  expect scores(tab) == ["150", "0", "2", "29 s"] and goals_met(tab) == 3
   expect linked_dabs(tab) == played(levels[0], [exit], tick: 60).dabs
 }
 
@@ -90,7 +89,7 @@ test "a stroke that's taken back earns the third star, and Z leaves the results 
   tab.click("Pause")
   run_to_end(tab)
   tab.press("z")
-  expect scores(tab) == ["150", "0", "1", "29 s"] and stars(tab) == 3
+  expect scores(tab) == ["150", "0", "1", "29 s"] and goals_met(tab) == 3
   expect is_pictured(tab, 318, 301) and is_pictured(tab, 15, 15) and not is_pictured(tab, 900, 690)
 
   tab.click("Watch replay")
@@ -114,7 +113,7 @@ test "a slip that's taken back in a running round isn't in its link, even if ant
   tab.click("Take back")
   expect scores(tab) == ["0", "150", "2", "42 s"]
   run_to_end(tab)
-  expect scores(tab) == ["150", "0", "2", "29 s"] and stars(tab) == 3
+  expect scores(tab) == ["150", "0", "2", "29 s"] and goals_met(tab) == 3
   expect linked_dabs(tab) == played(levels[0], [exit]).dabs
 }
 
@@ -129,7 +128,7 @@ test "a stroke that's taken back isn't in a made level's solution or its hint" {
   draw_exit(tab)
   tab.click("Pause")
   run_to_end(tab)
-  expect scores(tab) == ["150", "0", "0", "29 s"] and stars(tab) == 2
+  expect scores(tab) == ["150", "0", "0", "29 s"] and goals_met(tab) == 2
   expect kept(tab)[0].solution == played(levels[0], [exit]).dabs
   tab.click("Try again")
   tab.click("Hint")
@@ -157,8 +156,8 @@ test "a round that's won by taking a slip back is recorded" {
   wait(18s)
   expect figure(tab, "marching") > 0
   tab.click("Take back")
-  expect scores(tab) == ["150", "0", "2", "29 s"] and stars(tab) == 3
-  expect tab.texts(css(".levels b")).join("") == "★★★"
+  expect scores(tab) == ["150", "0", "2", "29 s"] and goals_met(tab) == 3
+  expect level_stars(tab) == [3, 0, 0, 0, 0, 0, 0, 0]
 }
 
 test "a mill is set up again if its only stroke is taken back after 45 seconds" {
@@ -179,12 +178,13 @@ const delete_a_new_level: List<Str> = [
   "My levels", "New level", "My levels", "Delete My level", "Delete", "Close",
 ]
 
-// The first level's standing in "My levels", and its stars.
-fn standing(tab: BrowserTab) -> List<Text> {
+// The standing and the stars of the only level in "My levels".
+fn standing(tab: BrowserTab) -> (Text, Int) {
   tab.click("My levels")
-  row = tab.texts(css(".standing")).list() + [tab.texts(css(".about b")).join("")]
+  ([words], [stars]) =
+    (listed_standings(tab), listed_stars(tab)) else panic("there should be one level")
   tab.click("Close")
-  row
+  (words, stars)
 }
 
 test "a level that comes back from behind a deleted one has its edits, and a win on it is kept" {
@@ -195,7 +195,7 @@ test "a level that comes back from behind a deleted one has its edits, and a win
   click_all(tab, delete_a_new_level)
   expect scores(tab) == ["0", "150", "2", "45 s"]
   play_stroke(tab)
-  expect figure(tab, "home") == 150 and standing(tab) == ["Won · best 150 home", "★★★"]
+  expect figure(tab, "home") == 150 and standing(tab) == ("Won · best 150 home", 3)
 }
 
 test "a level that comes back and can't be played is in the editor, with its fault marked" {
@@ -222,7 +222,7 @@ test "a round that's under way when another tab changes its level says that it w
   other.type("Drops", "2")
   run_to_end(tab)
   expect scores(tab) == ["150", "0", "2", "29 s"] and tab.is_visible(not_kept)
-  expect standing(tab) == ["Not won yet", ""]
+  expect standing(tab) == ("Not won yet", 0)
   expect ["Copy link", "Copy level link", "Watch solution"].all(it => not tab.is_visible(it))
 
   // Its replay is still of the level that it was played on.
@@ -319,6 +319,6 @@ test "however a level comes on screen or starts afresh, it's as it now stands" {
     expect tab.texts(css("#level")) == ["Editing Changed"] and tab.is_disabled("Play")
   }
 
-  where_the_puddle_was = tab.color_at(css("#scenery"), pixel(tab, 150), pixel(tab, 635))
+  where_the_puddle_was = scenery_color(tab, 150, 635)
   expect where_the_puddle_was.b < where_the_puddle_was.r
 }

@@ -1,8 +1,7 @@
 import test_tabs { BrowserTab, css, wait }
 
-import ./onlooker { figure, has_scent, scores }
+import ./onlooker { copied_round, figure, has_scent, scores }
 import ./player { drag, pause_at_start, pixel, point_to }
-import ./rules/recording { from_code }
 import ./visitor { open_game }
 
 with test_tabs
@@ -165,7 +164,7 @@ test "whichever tools draw at once, each stroke stays on the row that it began o
   tab.press("f")
   wait(12s)
   tab.press_in("Copy link", "enter")
-  dabs = from_code(tab.copied()?.cut('=').1 else "")?.dabs else panic("the link doesn't open")
+  dabs = copied_round(tab).dabs
 
   // A second pointer does nothing, but the keys work beside either.
   rows = dabs.filter(dab => dab.begins_stroke()).map(dab => dab.place.y)

@@ -1,7 +1,7 @@
 import test_tabs { css, wait }
 
-import ./onlooker { color, has_scent, scores }
-import ./player { draw_exit, pixel }
+import ./onlooker { color, has_scent, scenery_color, scores }
+import ./player { draw_exit }
 import ./visitor { open_game }
 
 with test_tabs
@@ -16,7 +16,7 @@ test "choosing a level in the middle of a round starts that level afresh" {
   expect has_scent(tab, 190, 615) and not has_scent(tab, 480, 280)
 
   // The scenery is this level's too, with a puddle where the first has none.
-  puddle = tab.color_at(css("#scenery"), pixel(tab, 830), pixel(tab, 210))
+  puddle = scenery_color(tab, 830, 210)
   expect puddle.b > puddle.r + 40
 }
 

@@ -1,8 +1,10 @@
-import test_tabs { becomes_true, css, wait }
+import test_tabs { css, wait }
 
 import ./maker { kept, link_to }
-import ./onlooker { figure, scores, shows_hint }
-import ./player { draw_exit, pixel, play_stroke, run_to_end }
+import ./onlooker {
+  copied_link, figure, level_stars, scenery_color, scores, shows_hint, wait_for_download,
+}
+import ./player { draw_exit, play_stroke, run_to_end }
 import ./rules/fixtures { exit, played, ring_copy, slip, won_ring }
 import ./rules/geometry { point }
 import ./rules/layout { Layout }
@@ -27,7 +29,7 @@ test "a friend can play a level, see its hint and solution, and send a replay on
   expect kept(friend).map(level => level.best) == [Best { stars: 0, home: 0 }]
   play_stroke(friend, stroke: slip)
   friend.click("Copy link")
-  third = open_in("third", friend.copied() else "")
+  third = open_in("third", copied_link(friend))
   run_to_end(third)
   expect scores(third) == ["0", "150", "2", "0 s"] and scores(friend) == scores(third)
 
@@ -36,7 +38,7 @@ test "a friend can play a level, see its hint and solution, and send a replay on
   third.click("Hint")
   expect shows_hint(third) and kept(third) == kept(friend)
   play_stroke(third)
-  expect kept(third)[0].best.stars == 3 and third.texts(css(".levels b")).join("") == ""
+  expect kept(third)[0].best.stars == 3 and level_stars(third).sum() == 0
 }
 
 test "a link that's damaged or can't be won is refused, and the game goes on" {
@@ -68,11 +70,10 @@ test "a level that has the name of one of the eight still has its own scenery" {
   var made = Made { name: "The Ring", layout: Layout { ..ring_copy(), puddles: [] } }
   made.record(played(made.level(), [exit]))
   tab = open_in("friend", link_to(made))
-  (x, y) = (pixel(tab, 150), pixel(tab, 635))
-  soil = tab.color_at(css("#scenery"), x, y)
+  soil = scenery_color(tab, 150, 635)
   tab.click("Level 1, The Ring")
   wait(200ms)
-  water = tab.color_at(css("#scenery"), x, y)
+  water = scenery_color(tab, 150, 635)
   expect soil.b < soil.r and water.b > water.r + 30 and not tab.address().contains("level")
 }
 
@@ -86,12 +87,5 @@ test "a level that isn't won still has a picture to save, whatever its name" {
   tab.click("Play {name}")
   play_stroke(tab)
   tab.click("Save picture")
-
-  // Chromium encodes a picture between real frames, and taking a screenshot makes it draw one.
-  expect becomes_true(30s, () => {
-    tab.screenshot("saving-made")
-    tab.downloads().size == 1
-  })
-
-  expect tab.downloads()[0].body.be32(16) == 1920 and tab.texts(css("#level")) == [name]
+  expect wait_for_download(tab).body.be32(16) == 1920 and tab.texts(css("#level")) == [name]
 }

@@ -1,7 +1,7 @@
-import test_tabs { BrowserTab, css }
+import test_tabs { css }
 
 import ./maker { kept, link_to }
-import ./onlooker { scores }
+import ./onlooker { listed_names, listed_standings, listed_stars, scores }
 import ./player { play_stroke }
 import ./rules/fixtures { ring_copy, won_ring }
 import ./rules/geometry { point }
@@ -10,12 +10,10 @@ import ./visitor { open_game, open_in }
 
 with test_tabs
 
-fn rows(tab: BrowserTab) -> List<Text> { tab.texts(css(".about strong, .standing")) }
-
 test "the list is empty at first" {
   tab = open_game()
   tab.click("My levels")
-  expect rows(tab) == []
+  expect listed_names(tab) == []
     and tab.is_visible("The levels that you make or are sent will be kept here.")
 }
 
@@ -24,9 +22,9 @@ test "each level is listed with its best result, and can be played, or deleted a
   broken = Made { name: "Broken", layout: Layout { ..ring_copy(), nest: point(430, 400) } }
   tab = open_in("maker", "/", levels: [won_ring(), short, broken])
   tab.click("My levels")
-  expect rows(tab)
-    == ["The Ring", "Won · best 150 home", "Short", "Not won yet", "Broken", "Can't be played yet"]
-  expect tab.texts(css(".stars b")).join("") == "★★★" and tab.is_disabled("Play Broken")
+  expect listed_names(tab) == ["The Ring", "Short", "Broken"]
+  expect listed_standings(tab) == ["Won · best 150 home", "Not won yet", "Can't be played yet"]
+  expect listed_stars(tab) == [3, 0, 0] and tab.is_disabled("Play Broken")
   tab.click("Play Short")
   expect tab.texts(css("#level")) == ["Short"] and scores(tab) == ["0", "150", "3", "20 s"]
 

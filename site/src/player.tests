@@ -5,10 +5,10 @@ import ./rules/fixtures { exit, slip }
 import ./rules/geometry { Point }
 
 // The top canvas, in a round or in the editor.
-pub const field = "#ants, #plan"
+const field = "#ants, #plan"
 
 pub fn pixel(tab: BrowserTab, units: Int) -> F64 {
-  box = tab.bounding_box(css(field))
+  box = tab.bounding_box(css(".field"))
   F64(units) * max(box.width, box.height) / 960.0
 }
 
@@ -30,6 +30,14 @@ fn drag_along(tab: BrowserTab, stroke: [Point]) { drag(tab, stroke.map(it => (it
 pub fn draw_exit(tab: BrowserTab) { drag_along(tab, exit) }
 
 pub fn draw_slip(tab: BrowserTab) { drag_along(tab, slip) }
+
+// Tabs to the field, and presses each key some number of times.
+pub fn press_keys(tab: BrowserTab, keys: [(Str, Int)]) {
+  tab.focus(css(field))
+  for (key, times) in keys {
+    for _ in 0..times { tab.press(key) }
+  }
+}
 
 // Starts the round afresh, and pauses it before its first tick.
 pub fn pause_at_start(tab: BrowserTab) {

@@ -1,20 +1,15 @@
 import math
-import test_tabs { BrowserTab, TestColor, becomes_true, css, wait }
+import test_tabs { BrowserTab, TestColor, css, wait }
 
-import ./onlooker { figure, scores }
+import ./onlooker { figure, goals_met, picture_color, scores, wait_for_download }
 import ./player { drag, draw_exit }
 import ./visitor { open_game }
 
 with test_tabs
 
-fn painted(tab: BrowserTab, x: Int, y: Int) -> TestColor {
-  scale = tab.bounding_box(css("#trails")).width / 960.0
-  tab.color_at(css("#trails"), F64(x) * scale, F64(y) * scale)
-}
-
 // The ring is made of fine threads, so one pixel might fall between them.
 fn brightest_near(tab: BrowserTab, x: Int, y: Int) -> TestColor {
-  List.filled_by(7, i => painted(tab, x, y - 6 + 2 * i)).max_by(color => color.r) else never
+  List.filled_by(7, i => picture_color(tab, x, y - 6 + 2 * i)).max_by(color => color.r) else never
 }
 
 test "a round that's won ends with the count, three stars and golden trails" {
@@ -25,21 +20,14 @@ test "a round that's won ends with the count, three stars and golden trails" {
   expect tab.texts(css("h2")) == ["All 150 ants are home!"]
   seconds_left = scores(tab)[3].cut(' ').0.to_int() else panic("the time isn't a number")
   expect tab.texts(css("#summary")) == ["It took them {45 - seconds_left} seconds."]
-  expect tab.count(css(".goals .met")) == 3
+  expect goals_met(tab) == 3
 
   ring = brightest_near(tab, 330, 500)
-  expect ring.r > 150 and ring.g > ring.b and painted(tab, 330, 400).r < 30
-  expect painted(tab, 318, 301) == TestColor { r: 95, g: 224, b: 208, a: 255 }
+  expect ring.r > 150 and ring.g > ring.b and picture_color(tab, 330, 400).r < 30
+  expect picture_color(tab, 318, 301) == TestColor { r: 95, g: 224, b: 208, a: 255 }
 
   tab.click("Save picture")
-
-  // Chromium encodes a picture between real frames, and taking a screenshot makes it draw one.
-  expect becomes_true(30s, () => {
-    tab.screenshot("saving")
-    tab.downloads().size == 1
-  })
-
-  saved = tab.downloads()[0]
+  saved = wait_for_download(tab)
   expect saved.name == "ant-mill-the-ring.png" and saved.body[1..4] == "PNG".bytes
   expect saved.body.be32(16) == 1920
 
@@ -56,7 +44,7 @@ test "when time runs out, the ants that are still out are counted, and drawn in 
   wait(1500ms)
   expect tab.texts(css("h2, #summary"))
     == ["None of the 150 ants got home.", "Time ran out with 150 still marching."]
-  expect tab.count(css(".goals .met")) == 0 and scores(tab) == ["0", "150", "2", "0 s"]
+  expect goals_met(tab) == 0 and scores(tab) == ["0", "150", "2", "0 s"]
   ring = brightest_near(tab, 330, 500)
   expect ring.r > 150 and ring.b > ring.g
 }
@@ -108,7 +96,7 @@ fn lit_spots(tab: BrowserTab, x: Int, y: Int, radius: F64) -> Int {
   angles = List.filled_by(60, i => F64(i) * math.tau / 60.0)
   angles.count(angle => {
     (right, down) = (angle.cos() * radius, angle.sin() * radius)
-    painted(tab, x + right.to_int_clamped(-99, 99), y + down.to_int_clamped(-99, 99)).r > 100
+    picture_color(tab, x + right.to_int_clamped(-99, 99), y + down.to_int_clamped(-99, 99)).r > 100
   })
 }
 

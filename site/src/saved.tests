@@ -1,23 +1,20 @@
 import test_tabs { BrowserTab, css, wait }
 
 import ./maker { keep_elsewhere, kept, link_to }
+import ./onlooker { level_stars, listed_names, listed_stars }
 import ./player { drag, draw_exit, play_stroke, run_to_end }
 import ./rules/fixtures { ring_copy, won_ring }
 import ./visitor { click_all, open_game, open_in }
 
 with test_tabs
 
-fn stars(tab: BrowserTab) -> List<Int> {
-  tab.texts(css(".levels b")).map(text => text.char_count())
-}
-
 test "stars outlast a reload and a worse round, and the page opens at the next level to win" {
   set_time_limit(120s)
   tab = open_game()
-  expect stars(tab).sum() == 0
+  expect level_stars(tab).sum() == 0
   draw_exit(tab)
   wait(20s)
-  expect stars(tab)[0] == 3 and stars(tab).sum() == 3
+  expect level_stars(tab)[0] == 3 and level_stars(tab).sum() == 3
 
   tab.reload()
   expect tab.texts(css("#level")) == ["Level 2 Round the Root"]
@@ -25,27 +22,32 @@ test "stars outlast a reload and a worse round, and the page opens at the next l
   drag(tab, [(600, 420), (700, 420)])
   wait(46s)
   expect tab.texts(css("#summary")) == ["Time ran out with 150 still marching. Your best is 150."]
-  expect stars(tab)[0] == 3
+  expect level_stars(tab)[0] == 3
+}
+
+// Opens the second level, and draws the strokes that win it.
+fn draw_round_the_root(tab: BrowserTab) {
+  tab.click("Level 2, Round the Root")
+  drag(tab, [(215, 499), (415, 530)])
+  drag(tab, [(450, 533), (520, 525), (580, 495), (625, 447)])
 }
 
 test "stars go to the level that was played" {
   set_time_limit(120s)
   tab = open_game()
-  tab.click("Level 2, Round the Root")
-  drag(tab, [(215, 499), (415, 530)])
-  drag(tab, [(450, 533), (520, 525), (580, 495), (625, 447)])
+  draw_round_the_root(tab)
   tab.click("Fast")
   wait(11s)
-  expect stars(tab) == [0, 3, 0, 0, 0, 0, 0, 0]
+  expect level_stars(tab) == [0, 3, 0, 0, 0, 0, 0, 0]
 }
 
 test "saved progress that makes no sense is set aside" {
   tab = open_game()
   tab.store(:local, "ant-mill.progress", `{"bests":{"The Ring":{"stars":2,"home":140}}}`)
-  expect stars(tab).sum() == 2
+  expect level_stars(tab).sum() == 2
   tab.store(:local, "ant-mill.progress", `{"bests":{"The Ring":{"stars":9,"home":140}}}`)
   tab.reload()
-  expect stars(tab).sum() == 0 and tab.texts(css("#level")) == ["Level 1 The Ring"]
+  expect level_stars(tab).sum() == 0 and tab.texts(css("#level")) == ["Level 1 The Ring"]
 }
 
 test "stars that were saved before there were made levels stay with the eight, and not with a copy" {
@@ -54,7 +56,7 @@ test "stars that were saved before there were made levels stay with the eight, a
   tab.store(:local, "ant-mill.progress", earlier)
   tab.click("My levels")
   tab.click("Copy this level")
-  expect stars(tab).sum() == 2 and kept(tab)[0].best.stars == 0
+  expect level_stars(tab).sum() == 2 and kept(tab)[0].best.stars == 0
   tab.click("My levels")
   tab.click("Delete The Ring")
   tab.click("Delete")
@@ -71,7 +73,7 @@ test "an earlier version's levels keep their order, and their edits and deletion
   tab.type("Name", "Renamed")
   tab.reload()
   tab.click("My levels")
-  expect tab.texts(css(".about strong")) == ["Renamed", "Old 2", "The Ring"]
+  expect listed_names(tab) == ["Renamed", "Old 2", "The Ring"]
   expect not storage_of(tab).values().any(text => text?.contains("Old 0") == true)
 }
 
@@ -135,9 +137,7 @@ fn carry_out(tab: BrowserTab, deed: Deed) {
   match deed {
     :win_first => play_stroke(tab)
     :win_second => {
-      tab.click("Level 2, Round the Root")
-      drag(tab, [(215, 499), (415, 530)])
-      drag(tab, [(450, 533), (520, 525), (580, 495), (625, 447)])
+      draw_round_the_root(tab)
       run_to_end(tab)
     }
     :win => {
@@ -162,9 +162,9 @@ fn carry_out(tab: BrowserTab, deed: Deed) {
 data Holdings { stars: List<Int>, rows: List<(Text, Int)> }
 
 fn holdings(tab: BrowserTab) -> Holdings {
-  (names, won) = (tab.texts(css(".about strong")), tab.texts(css(".about b")))
-  rows = List.filled_by(names.size, i => (copy names[i], won[i].char_count()))
-  Holdings { stars: stars(tab), rows }
+  (names, stars) = (listed_names(tab), listed_stars(tab))
+  rows = List.filled_by(names.size, i => (copy names[i], stars[i]))
+  Holdings { stars: level_stars(tab), rows }
 }
 
 // What a deed does when it has the browser to itself.

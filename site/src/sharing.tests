@@ -1,6 +1,6 @@
 import test_tabs { BrowserTab, css, role, wait }
 
-import ./onlooker { figure, scores }
+import ./onlooker { copied_link, copied_round, figure, level_stars, picture_color, scores }
 import ./player { drag, draw_exit, point_to }
 import ./rules/recording { from_code }
 import ./visitor { open_game }
@@ -10,7 +10,7 @@ with test_tabs
 // The figures, and a row of the picture's pixels across the highway.
 fn ending(tab: BrowserTab) -> Text {
   wait(200ms)
-  pixels = List.filled_by(12, i => tab.color_at(css("#trails"), 520.0, 240.0 + 4.0 * F64(i)).r)
+  pixels = List.filled_by(12, i => picture_color(tab, 550, 250 + 4 * i).r)
   expect pixels.any(red => red > 100)
   "{scores(tab).join(" ")} {pixels.map(red => "{red}").join(" ")}"
 }
@@ -38,13 +38,13 @@ test "a replay and a link end just as the round did, whatever the frame rate, an
   expect ending(tab) == played
 
   tab.click("Copy link")
-  link = tab.copied() else panic("nothing was copied")
+  link = copied_link(tab)
   friend = test_tabs.open_blank_tab(browser: "friend")
   friend.set_frame_rate(7)
   friend.visit("/?{link.cut('?').1 else ""}")
   wait(24s)
   expect ending(friend) == played
-  expect friend.texts(css(".levels b")).join("") == ""
+  expect level_stars(friend).sum() == 0
 
   friend.click("Try it yourself")
   expect not friend.address().contains("replay")
@@ -65,7 +65,7 @@ test "a later level's replay is of that level, and has a stroke from before the 
   expect figure(tab, "home") > 0 and figure(tab, "drops") == 1
 
   tab.click("Copy link")
-  shared = from_code(tab.copied()?.cut('=').1 else "") else panic("the link doesn't open")
+  shared = copied_round(tab)
   expect shared.level == 3 and shared.dabs[0].tick == 0
 
   tab.click("Watch replay")

@@ -1,7 +1,7 @@
 import test_tabs { BrowserTab, css }
 
 import ../maker { edit_ring, keep_elsewhere, kept, link_to }
-import ../onlooker { scores, shows_hint }
+import ../onlooker { copied_link, goals_met, level_stars, scores, shows_hint }
 import ../player { draw_exit, play_stroke, run_to_end }
 import ../rules/fixtures { ring_copy, won_ring }
 import ../visitor { click_all, open_game, open_in }
@@ -22,10 +22,10 @@ test "a copy has a hint and a link once it's won, and earns its original nothing
   tab.press("h")
   expect not has_link(tab) and not shows_hint(tab) and tab.is_disabled("Hint")
   play_stroke(tab)
-  expect tab.count(css(".goals .met")) == 3 and kept(tab) == [won_ring()]
-  expect tab.texts(css(".levels b")).join("") == "" and not tab.is_visible("Next level")
+  expect goals_met(tab) == 3 and kept(tab) == [won_ring()]
+  expect level_stars(tab).sum() == 0 and not tab.is_visible("Next level")
   tab.click("Copy level link")
-  expect tab.copied()?.ends_with(link_to(won_ring())) == true
+  expect copied_link(tab).ends_with(link_to(won_ring()))
   tab.click("Try again")
   tab.click("Hint")
   expect shows_hint(tab)
@@ -50,7 +50,7 @@ test "any edit but the name takes away the link, the hint and the stars, until i
   tab.type("Name", "One drop")
   tab.click("Play")
   play_stroke(tab)
-  expect has_link(tab) and tab.count(css(".goals .met")) == 2 and scores(tab)[0] == "150"
+  expect has_link(tab) and goals_met(tab) == 2 and scores(tab)[0] == "150"
 
   // Undoing a name that was typed before the win doesn't undo the win.
   tab.click("Edit")

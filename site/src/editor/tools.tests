@@ -1,8 +1,8 @@
 import test_tabs { BrowserTab, css, role, wait }
 
 import ../maker { edit_ring, kept }
-import ../onlooker { color, scores }
-import ../player { drag, pixel, play_stroke, point_to, run_to_end }
+import ../onlooker { color, goals_met, scenery_color, scores }
+import ../player { drag, pixel, play_stroke, point_to, press_keys, run_to_end }
 import ../rules/fixtures { ring_copy, won_ring }
 import ../rules/geometry { point }
 import ../rules/layout { PlacedMill }
@@ -18,7 +18,7 @@ fn is_marked(tab: BrowserTab, x: Int, y: Int) -> Bool {
 
 fn is_water(tab: BrowserTab, x: Int, y: Int) -> Bool {
   wait(200ms)
-  tint = tab.color_at(css("#scenery"), pixel(tab, x), pixel(tab, y))
+  tint = scenery_color(tab, x, y)
   tint.b > tint.r + 30
 }
 
@@ -68,7 +68,7 @@ test "a round that doesn't win has a picture and a replay, but no link" {
   play_stroke(tab)
   tab.click("Watch replay")
   run_to_end(tab)
-  expect scores(tab) == ["8", "142", "2", "0 s"] and tab.count(css(".goals .met")) == 0
+  expect scores(tab) == ["8", "142", "2", "0 s"] and goals_met(tab) == 0
   expect tab.texts(css(".results button"))
     == ["Try it yourself", "Watch replay", "Save picture", "Edit"]
 }
@@ -130,13 +130,6 @@ test "on a phone, one finger draws a root, and a second or an interrupted one do
   expect root.knots[0].radius == 20 and not tab.overflows_horizontally(css("html"))
   tab.tap("Remove")
   expect kept(tab)[0].layout == ring_copy()
-}
-
-fn press_keys(tab: BrowserTab, keys: [(Str, Int)]) {
-  tab.focus(css("#plan"))
-  for (key, times) in keys {
-    for _ in 0..times { tab.press(key) }
-  }
 }
 
 test "pieces can be moved, added and removed by keyboard alone" {
