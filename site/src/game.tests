@@ -1,16 +1,13 @@
 import test_tabs { BrowserTab, css, wait }
 
-import ./maker { edit_ring, keep_elsewhere, kept, link_to }
-import ./onlooker {
-  color, copied_round, figure, goals_met, has_ants, has_scent, level_stars, listed_standings,
-  listed_stars, picture_color, scenery_color, scores, shows_hint,
-}
+import ./maker { edit_ring, kept, link_to }
+import ./onlooker { color, copied_round, figure, goals_met, has_ants, has_scent, level_stars, listed_standings, listed_stars, picture_color, scenery_color, scores, shows_hint }
 import ./player { drag, draw_exit, draw_slip, pause_at_start, play_stroke, run_to_end }
 import ./rules/fixtures { exit, played, ring_copy, slip, won_ring }
 import ./rules/geometry { point }
 import ./rules/layout { Layout }
 import ./rules/levels { levels }
-import ./visitor { click_all, open_game, open_in }
+import ./visitor { click_all, keep_elsewhere, open_game, open_in }
 
 with test_tabs
 

@@ -4,8 +4,8 @@ import test_tabs { BrowserTab }
 
 import ./rules/made { Made }
 import ./rules/parcel { parcel_of }
-import ./rules/shelf { Entry, Shelf }
-import ./visitor { open_game }
+import ./rules/shelf { Entry }
+import ./visitor { EarlierLevels, open_game }
 
 pub fn link_to(made: Made) -> Text {
   "/?level={parcel_of(made, none)?.code() else panic("it hasn't been won")}"
@@ -19,8 +19,9 @@ pub fn edit_ring() -> BrowserTab {
   tab
 }
 
+// The levels that the browser holds, in either format, in the order of their numbers.
 pub fn kept(tab: BrowserTab) -> List<Made> {
-  var levels = (read_key<Shelf>(tab, "ant-mill.levels") else Shelf()).levels
+  var levels = read_key<EarlierLevels>(tab, "ant-mill.levels")?.levels else Map()
   for key in tab.stored_keys(:local) {
     id = key.strip_prefix("ant-mill.level/")?.to_int() else continue
     if read_key<Entry>(tab, key)?.level is some(level) {
@@ -31,11 +32,6 @@ pub fn kept(tab: BrowserTab) -> List<Made> {
   }
 
   levels.keys().sorted().map(id => levels[id])
-}
-
-// Saves a level as another tab would. With a low number, that tab was the first.
-pub fn keep_elsewhere(tab: BrowserTab, id: Int, level: Made) {
-  tab.store(:local, "ant-mill.level/{id}", json.encode(Entry { level }))
 }
 
 fn read_key<T: Json + Owned>(tab: BrowserTab, key: Str) -> T? {

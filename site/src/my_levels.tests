@@ -6,7 +6,7 @@ import ./player { play_stroke }
 import ./rules/fixtures { ring_copy, won_ring }
 import ./rules/geometry { point }
 import ./rules/layout { Layout }
-import ./visitor { open_game, open_in }
+import ./visitor { Format, open_game, open_in }
 
 with test_tabs
 
@@ -20,7 +20,7 @@ test "the list is empty at first" {
 test "each level is listed with its best result, and can be played, or deleted after confirming" {
   short = Made { name: "Short", layout: Layout { ..ring_copy(), seconds: 20 } }
   broken = Made { name: "Broken", layout: Layout { ..ring_copy(), nest: point(430, 400) } }
-  tab = open_in("maker", "/", levels: [won_ring(), short, broken])
+  tab = open_in("maker", "/", levels: [won_ring(), short, broken], format: each(Format.all))
   tab.click("My levels")
   expect listed_names(tab) == ["The Ring", "Short", "Broken"]
   expect listed_standings(tab) == ["Won · best 150 home", "Not won yet", "Can't be played yet"]
@@ -41,7 +41,7 @@ test "each level is listed with its best result, and can be played, or deleted a
 test "with 20 levels kept, a link plays but isn't kept, until one is deleted" {
   set_time_limit(120s)
   others = List.filled_by(20, i => Made { name: "Other {i}", layout: ring_copy() })
-  tab = open_in("maker", link_to(won_ring()), levels: others)
+  tab = open_in("maker", link_to(won_ring()), levels: others, format: each(Format.all))
   expect tab.has_text(css(".made-bar"), "My levels is full, so this level isn't kept.")
   play_stroke(tab)
   expect tab.texts(css("h2")) == ["All 150 ants are home!"] and tab.is_visible("Copy link")

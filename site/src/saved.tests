@@ -1,10 +1,10 @@
 import test_tabs { BrowserTab, css, wait }
 
-import ./maker { keep_elsewhere, kept, link_to }
+import ./maker { kept, link_to }
 import ./onlooker { level_stars, listed_names, listed_stars }
 import ./player { drag, draw_exit, play_stroke, run_to_end }
 import ./rules/fixtures { ring_copy, won_ring }
-import ./visitor { click_all, open_game, open_in }
+import ./visitor { Format, click_all, keep_elsewhere, open_game, open_in }
 
 with test_tabs
 
@@ -68,7 +68,7 @@ fn old_levels(count: Int) -> List<Made> {
 }
 
 test "an earlier version's levels keep their order, and their edits and deletions last" {
-  tab = open_in("maker", link_to(won_ring()), levels: old_levels(3))
+  tab = open_in("maker", link_to(won_ring()), levels: old_levels(3), format: :earlier)
   click_all(tab, ["My levels", "Delete Old 0", "Delete", "Edit Old 1"])
   tab.type("Name", "Renamed")
   tab.reload()
@@ -78,7 +78,7 @@ test "an earlier version's levels keep their order, and their edits and deletion
 }
 
 test "a tab says so if another took the last place first, and its level doesn't come up later" {
-  tab = open_in("maker", "/", levels: old_levels(19))
+  tab = open_in("maker", "/", levels: old_levels(19), format: each(Format.all))
   message = if each(false, true) {
     tab.visit(link_to(won_ring()))
     "My levels is full, so this level isn't kept."
@@ -191,8 +191,8 @@ fn storage_of(tab: BrowserTab) -> Map<Text, Text?> {
 }
 
 // The keys that a deed writes or removes. It's done in a browser of its own, so it sees no other.
-fn writes_of(deed: Deed, levels: [Made]) -> Map<Text, Text?> {
-  tab = open_in("{deed.name} with {levels.size}", "/", levels: levels)
+fn writes_of(deed: Deed, levels: [Made], format: Format) -> Map<Text, Text?> {
+  tab = open_in("{deed.name} with {levels.size}", "/", levels: levels, format: format)
   before = storage_of(tab)
   carry_out(tab, deed)
   var writes = storage_of(tab)
@@ -202,11 +202,9 @@ fn writes_of(deed: Deed, levels: [Made]) -> Map<Text, Text?> {
   writes
 }
 
-test "whatever two tabs save without seeing each other, it's as if they had taken turns" {
-  set_time_limit(300s)
-  levels = old_levels(each(4, 19))
-  writes = Deed.all.map(deed => writes_of(deed, levels))
-  tab = open_in("both", "/", levels: levels)
+fn expect_turns_taken(levels: [Made], format: Format) {
+  writes = Deed.all.map(deed => writes_of(deed, levels, format))
+  tab = open_in("both", "/", levels: levels, format: format)
   tab.click("My levels")
   (stored, start) = (storage_of(tab), holdings(tab))
   for later in 0..writes.size {
@@ -221,8 +219,20 @@ test "whatever two tabs save without seeing each other, it's as if they had take
         }
 
         expect holdings(tab) == expected
-        for key, _ in storage_of(tab) { tab.store(:local, key, stored.get(key) else none) }
+        for key in writes[earlier].keys() + writes[later].keys() {
+          tab.store(:local, key, stored.get(key) else none)
+        }
       }
     }
   }
+}
+
+test "whatever two tabs save without seeing each other, it's as if they had taken turns" {
+  set_time_limit(300s)
+  expect_turns_taken(old_levels(each(4, 19)), :today)
+}
+
+test "two tabs also save as if by turns when an earlier version saved the levels" {
+  set_time_limit(300s)
+  expect_turns_taken(old_levels(each(4, 19)), :earlier)
 }

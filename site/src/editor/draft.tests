@@ -1,10 +1,10 @@
 import test_tabs { BrowserTab, css }
 
-import ../maker { edit_ring, keep_elsewhere, kept, link_to }
+import ../maker { edit_ring, kept, link_to }
 import ../onlooker { copied_link, goals_met, level_stars, scores, shows_hint }
 import ../player { draw_exit, play_stroke, run_to_end }
 import ../rules/fixtures { ring_copy, won_ring }
-import ../visitor { click_all, open_game, open_in }
+import ../visitor { click_all, keep_elsewhere, open_game, open_in }
 
 with test_tabs
 
