@@ -167,3 +167,26 @@ class Game:
         self.mouse("mousePressed", start, "left", 1)
         self.mouse("mouseMoved", end, "left", 1)
         self.mouse("mouseReleased", end, "left")
+
+    def draw_exit_at_start(self):
+        """Restarts, and draws the stroke that wins The Ring. The round is left paused at tick 0."""
+        self.press("r", 82)
+        self.wait_until("document.querySelector('#ants')?.width > 300")
+
+        # A tick could come between two real presses, so this restarts again and pauses in one go.
+        self.ask("""for (const key of 'rp') {
+          document.querySelector(`[aria-keyshortcuts=${key}]`).click()
+        }""")
+        self.drag((318, 301), (520, 274))
+
+    def resume_fast(self):
+        self.press("p", 80)
+        self.press("f", 70)
+
+    def wait_for_results(self):
+        self.wait_until("!!document.querySelector('#trails')")
+
+    def edit_a_copy(self):
+        self.click("My levels")
+        self.click("Copy this level")
+        self.wait_until("document.querySelector('#plan')?.width > 300")

@@ -81,16 +81,6 @@ def expect_no_change(game, screen):
     assert game.texts("main") == words, f"{screen} says something else"
 
 
-def draw_at_start(game):
-    game.wait_for_field()
-    game.ask("""{
-      const press = key => document.querySelector(`[aria-keyshortcuts=${key}]`).click()
-      press('r')
-      press('p')
-    }""")
-    game.drag((318, 301), (520, 274))
-
-
 def saved_picture(game):
     game.ask("picture = null")
     game.click("Save picture")
@@ -103,27 +93,24 @@ def saved_picture(game):
 with Game(GPU) as game:
     game.open(WATCH)
     game.call("Page.setDownloadBehavior", behavior="deny")
-    draw_at_start(game)
+    game.draw_exit_at_start()
     expect_no_change(game, "a paused round")
 
     # The round goes on through another reset, and takes its usual 482 ticks.
-    game.click("Pause")
-    game.click("Fast")
+    game.resume_fast()
     reset_graphics(game)
-    game.wait_until("!!document.querySelector('#trails')")
+    game.wait_for_results()
     assert game.texts("h2, #summary") == ["All 150 ants are home!", "It took them 16 seconds."]
     picture = saved_picture(game)
     expect_no_change(game, "the picture of the trails")
     assert saved_picture(game) == picture, "the picture is different when it's saved"
 
     # The nest is left selected, on the mill, which is marked for it.
-    game.click("My levels")
-    game.click("Copy this level")
-    game.wait_for_field()
+    game.edit_a_copy()
     game.drag((690, 250), (330, 300))
     expect_no_change(game, "the editor")
 
     game.click("Undo")
     game.click("Play")
-    draw_at_start(game)
+    game.draw_exit_at_start()
     expect_no_change(game, "a made level")

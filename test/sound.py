@@ -15,11 +15,9 @@ COUNT_CHIMES = """
 
 def chimes_in_a_round(game):
     """Restarts, and counts the chimes while the first 50 ants get home."""
-    game.press("r", 82)
-    game.wait_until("document.querySelector('#home').textContent == 0")
+    game.draw_exit_at_start()
     game.ask("chimes = 0")
-    game.drag((318, 301), (520, 274))
-    game.press("f", 70)
+    game.resume_fast()
     game.wait_until("document.querySelector('#home').textContent >= 50")
     return game.ask("chimes")
 

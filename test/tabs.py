@@ -9,23 +9,13 @@ LARGEST = "?level=" + pathlib.Path("site/src/rules/largest_link.txt").read_text(
 CATCH_LINKS = "navigator.clipboard.writeText = async text => { window.copied = text }"
 
 
-def edit_a_copy(game):
-    game.click("My levels")
-    game.click("Copy this level")
-    game.wait_until("document.querySelector('#plan')?.width > 300")
-
-
 def links_to_won_copies(game, names):
     game.open(CATCH_LINKS)
-    edit_a_copy(game)
+    game.edit_a_copy()
     game.click("Play")
-    game.wait_until("document.querySelector('#ants')?.width > 300")
-    game.press("r", 82)
-    game.press("p", 80)
-    game.drag((318, 301), (520, 274))
-    game.press("p", 80)
-    game.press("f", 70)
-    game.wait_until("!!document.querySelector('#trails')")
+    game.draw_exit_at_start()
+    game.resume_fast()
+    game.wait_for_results()
     game.click("Edit")
     links = []
     for name in names:
@@ -82,7 +72,7 @@ with Game() as game:
     # Five links race for the last two places, and just the tabs that lose say so.
     game.open()
     for _ in range(18):
-        edit_a_copy(game)
+        game.edit_a_copy()
     tabs = open_at_once(game, [one, two, *others])
     rows = listed(game)
     assert len(rows) == 20 and rows.count(("The Ring", "Not won yet")) == 18, rows
@@ -93,7 +83,7 @@ with Game() as game:
     for delay in [0.2, 0.6]:
         game.open()
         editor = game.session
-        edit_a_copy(game)
+        game.edit_a_copy()
         game.click("Mill")
         loading = game.add_tab()
         game.visit(LARGEST)
