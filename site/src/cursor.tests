@@ -1,7 +1,8 @@
 import test_tabs { css, wait }
 
-import ./onlooker { figure, has_scent }
-import ./player { press_keys }
+import ./onlooker { copied_round, figure, goals_met, has_scent }
+import ./player { pause_at_start, press_keys, run_to_end }
+import ./rules/geometry { point }
 import ./visitor { open_game }
 
 with test_tabs
@@ -15,6 +16,20 @@ test "a round can be won by keyboard alone" {
   expect figure(tab, "drops") == 2 and has_scent(tab, 480, 280)
   wait(20s)
   expect tab.texts(css("h2")) == ["All 150 ants are home!"] and tab.is_focused(css("h2"))
+}
+
+test "Shift moves the cursor finely, and the keys' stroke is laid where it was marked" {
+  set_time_limit(120s)
+  tab = open_game()
+  pause_at_start(tab)
+  press_keys(tab, [("up", 6), ("shift+up", 3), ("shift+left", 4), ("enter", 1)])
+  press_keys(tab, [("right", 14), ("up", 2), ("enter", 1), ("p", 1)])
+  run_to_end(tab)
+  expect tab.texts(css("h2, #summary")) == ["All 150 ants are home!", "It took them 16 seconds."]
+  expect goals_met(tab) == 3
+  tab.click("Copy link")
+  dabs = copied_round(tab).dabs
+  expect dabs.size == 26 and (dabs[0].place, dabs[25].place) == (point(318, 301), point(518, 273))
 }
 
 test "a stroke that's canceled, or that ends where it starts, costs nothing" {

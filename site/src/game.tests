@@ -1,7 +1,10 @@
 import test_tabs { BrowserTab, css, wait }
 
 import ./maker { edit_ring, kept, link_to }
-import ./onlooker { color, copied_round, figure, goals_met, has_ants, has_scent, level_stars, listed_standings, listed_stars, picture_color, scenery_color, scores, shows_hint }
+import ./onlooker {
+  color, copied_link, copied_round, figure, goals_met, has_ants, has_scent, level_stars,
+  listed_names, listed_standings, listed_stars, picture_color, scenery_color, scores, shows_hint,
+}
 import ./player { drag, draw_exit, draw_slip, pause_at_start, play_stroke, run_to_end }
 import ./rules/fixtures { exit, played, ring_copy, slip, won_ring }
 import ./rules/geometry { point }
@@ -166,6 +169,7 @@ test "a mill is set up again if its only stroke is taken back after 45 seconds" 
   wait(2s)
   tab.click("Take back")
   expect scores(tab) == ["0", "150", "3", "45 s"] and tab.count(css("h2")) == 0
+  expect tab.attribute("Fast", "aria-pressed") == "true"
   draw_exit(tab)
   wait(6s)
   expect tab.texts(css("h2")) == ["All 150 ants are home!"]
@@ -250,6 +254,69 @@ test "the results say whether a round was kept as it ended, whatever another tab
   expect not tab.is_visible(not_kept)
   tab.click("Try again")
   expect scores(tab) == ["0", "150", "2", "45 s"]
+}
+
+test "a round is kept after all if the other tab undoes its change before the end" {
+  set_time_limit(120s)
+  changed = "This level has changed. Your next try will be on its new version."
+  (tab, other) = (edit_ring(), open_game())
+  click_all(other, ["My levels", "Edit The Ring"])
+  tab.click("Play")
+  pause_at_start(tab)
+  draw_exit(tab)
+  other.type("Drops", "2")
+  expect tab.is_visible(changed) and figure(tab, "drops") == 2 and tab.count(css(".drops svg")) == 3
+  other.click("Undo")
+  expect not tab.is_visible(changed)
+  tab.click("Pause")
+  run_to_end(tab)
+  expect figure(tab, "home") == 150 and not tab.is_visible(not_kept)
+  expect standing(tab) == ("Won · best 150 home", 3)
+}
+
+test "a level that another tab deletes can still be won, and its link brings it back as received" {
+  set_time_limit(120s)
+  (tab, other) = (edit_ring(), open_game())
+  tab.click("Play")
+  pause_at_start(tab)
+  draw_exit(tab)
+  click_all(other, ["My levels", "Delete The Ring", "Delete"])
+  expect tab.is_visible("This level isn't in My levels. Open its link to keep it.")
+  tab.click("Pause")
+  run_to_end(tab)
+  tab.click("My levels")
+  expect figure(tab, "home") == 150 and listed_names(tab) == []
+  click_all(tab, ["Close", "Copy level link"])
+  friend = open_game(copied_link(tab))
+  expect standing(friend) == ("Received", 0) and kept(friend)[0].name == "The Ring"
+}
+
+test "a round waits behind the editor, and goes on from where it was" {
+  set_time_limit(120s)
+  tab = open_game()
+  pause_at_start(tab)
+  draw_exit(tab)
+  tab.click("Pause")
+  wait(10s)
+  expect scores(tab) == ["71", "79", "2", "35 s"]
+  click_all(tab, ["My levels", "New level"])
+  wait(60s)
+  click_all(tab, ["My levels", "Delete My level", "Delete", "Close"])
+  expect tab.texts(css("#level")) == ["Level 1 The Ring"]
+    and scores(tab) == ["71", "79", "2", "35 s"]
+  run_to_end(tab)
+  expect scores(tab) == ["150", "0", "2", "29 s"] and level_stars(tab)[0] == 3
+}
+
+test "a made level's round waits behind the editor too, unless the level has been renamed" {
+  tab = edit_ring()
+  tab.click("Play")
+  draw_slip(tab)
+  tab.click("Edit")
+  (name, drops) = each(("The Ring", 2), ("Renamed", 3))
+  tab.type("Name", name)
+  click_all(tab, delete_a_new_level)
+  expect tab.texts(css("#level")) == [name] and figure(tab, "drops") == drops
 }
 
 // Each way for the level that's open to come on screen, or to start afresh.

@@ -1,7 +1,8 @@
 import test_tabs { BrowserTab, css, wait }
 
 import ./onlooker { copied_round, figure, has_scent, scores }
-import ./player { drag, pause_at_start, pixel, point_to }
+import ./player { drag, draw_slip, pause_at_start, pixel, point_to, run_to_end }
+import ./rules/fixtures { exit }
 import ./visitor { open_game }
 
 with test_tabs
@@ -23,6 +24,21 @@ test "a click or a twitch costs nothing, and doesn't start the clock" {
   point_to(tab, 700, 420)
   wait(2s)
   expect scores(tab) == ["0", "150", "3", "45 s"]
+}
+
+test "a drag of 12 units costs no drop, and a stroke stays when the browser cancels its touch" {
+  set_time_limit(120s)
+  tab = open_game()
+  pause_at_start(tab)
+  drag(tab, [(690, 250), (702, 250)])
+  expect figure(tab, "drops") == 3
+  tab.finger_down(css("#ants"), pixel(tab, exit[0].x), pixel(tab, exit[0].y))
+  tab.finger_move(css("#ants"), pixel(tab, exit[1].x), pixel(tab, exit[1].y))
+  tab.cancel_touch()
+  expect figure(tab, "drops") == 2
+  tab.click("Pause")
+  run_to_end(tab)
+  expect scores(tab) == ["150", "0", "2", "29 s"]
 }
 
 test "a drag can begin at the very edge of the field" {
@@ -48,6 +64,16 @@ test "a stroke that's under way at a restart is dropped" {
   tab.press_in("Restart", "enter")
   point_to(tab, 740, 420)
   expect figure(tab, "drops") == 3 and not has_scent(tab, 700, 420)
+}
+
+test "a press that hasn't yet become a stroke is dropped by a restart or a take back" {
+  tab = open_game()
+  draw_slip(tab)
+  point_to(tab, 600, 420)
+  tab.pointer_down()
+  tab.press(each("r", "z"))
+  point_to(tab, 740, 420)
+  expect figure(tab, "drops") == 3
 }
 
 test "a second finger neither draws nor ends the first one's stroke" {

@@ -63,6 +63,36 @@ test "stars that were saved before there were made levels stay with the eight, a
   expect tab.stored(:local, "ant-mill.progress") == earlier
 }
 
+test "an earlier version's stars are joined by new ones, and the page opens at the first gap" {
+  set_time_limit(120s)
+  tab = open_game()
+  earlier = `{"bests":{"The Ring":{"stars":2,"home":140},"Rain Pools":{"stars":1,"home":80}}}`
+  tab.store(:local, "ant-mill.progress", earlier)
+  play_stroke(tab)
+  tab.reload()
+  expect level_stars(tab) == [3, 0, 1, 0, 0, 0, 0, 0]
+  expect tab.texts(css("#level")) == ["Level 2 Round the Root"]
+}
+
+test "a level that can't be read is left out, and neither an Add nor a Delete touches its text" {
+  tab = open_game()
+  for name in ["A", "B", "C"] {
+    click_all(tab, ["My levels", "New level"])
+    tab.type("Name", name)
+  }
+
+  key = tab.stored_keys(:local).first_where(it => tab.stored(:local, it)?.contains(`"B"`) == true)
+    else panic("B wasn't saved")
+  whole = tab.stored(:local, key) else panic("B has no text")
+  damaged = "{whole.first_bytes(whole.size - 40)}"
+  tab.store(:local, key, damaged)
+  tab.reload()
+  tab.click("My levels")
+  expect listed_names(tab) == ["A", "C"]
+  click_all(tab, ["New level", "My levels", "Delete A", "Delete"])
+  expect listed_names(tab) == ["C", "My level"] and tab.stored(:local, key) == damaged
+}
+
 fn old_levels(count: Int) -> List<Made> {
   List.filled_by(count, i => Made { name: "Old {i}", layout: ring_copy() })
 }

@@ -1,7 +1,7 @@
 import test_tabs { BrowserTab, css }
 
 import ../maker { edit_ring, kept, link_to }
-import ../onlooker { copied_link, goals_met, level_stars, scores, shows_hint }
+import ../onlooker { copied_link, goals_met, level_stars, listed_stars, scores, shows_hint }
 import ../player { draw_exit, play_stroke, run_to_end }
 import ../rules/fixtures { ring_copy, won_ring }
 import ../visitor { click_all, keep_elsewhere, open_game, open_in }
@@ -78,6 +78,29 @@ test "Undo asks before it takes away a win, and not before it brings one back" {
   expect not tab.is_visible(question) and kept(tab) == won and has_link(tab)
   click_all(tab, ["Undo", "Undo anyway"])
   expect kept(tab) == [Made { name: "The Ring", layout: ring_copy() }] and not has_link(tab)
+}
+
+test "Undo says when an earlier win comes back, and that one's link is the same as it was" {
+  set_time_limit(120s)
+  tab = edit_ring()
+  tab.click("Play")
+  play_stroke(tab)
+  tab.click("Copy level link")
+  first_link = copied_link(tab)
+  expect goals_met(tab) == 3
+  tab.click("Edit")
+  tab.type("Drops", "1")
+  tab.click("Play")
+  play_stroke(tab)
+  tab.click("Copy level link")
+  expect goals_met(tab) == 2 and copied_link(tab) != first_link
+
+  click_all(tab, ["Edit", "Undo"])
+  expect tab.texts(css("dialog p"))[0].ends_with("It gets back those that it had before the edit.")
+  click_all(tab, ["Undo anyway", "Copy level link", "My levels"])
+  expect kept(tab)[0].layout.drops == 3
+    and listed_stars(tab) == [3]
+    and copied_link(tab) == first_link
 }
 
 test "Undo doesn't erase a name or an edit from another tab, even one made while it was asking" {

@@ -88,6 +88,12 @@ test "a tap, or a drag that comes back, keeps the solution, and Undo takes back 
   expect kept(tab) == [won_ring()] and is_water(tab, 150, 635)
 }
 
+test "a drag of 12 units, which is too short for a stroke, moves a piece" {
+  tab = edit_ring()
+  drag(tab, [(690, 250), (702, 250)])
+  expect kept(tab)[0].layout.nest == point(702, 250)
+}
+
 test "mills can be added up to three, resized, turned and removed" {
   tab = edit_ring()
   tab.click("Mill")
