@@ -16,8 +16,8 @@ pub var id: LevelId? = none
 pub live made: Made? = if @id is some(id) { saved.my_levels.levels.get(id) } else { none }
 pub live is_open = @made is not none
 
-// A level's earlier versions, and the name and layout that this tab left it with.
-data Edits { history: undo.History<Made>, latest: (Name, Layout) }
+// A level's earlier versions, and the one that this tab left it as.
+data Edits { history: undo.History<Made>, latest: Made }
 
 var edits = Map<LevelId, Edits>()
 var picked: Piece? = none
@@ -28,8 +28,10 @@ pub data Typing { text: Text, before: Name }
 pub var typing: Typing? = none
 
 // Once another tab has edited the level, Undo would erase its work, and the piece may have gone.
-live is_current =
-  @id is some(id) and @made is some(level) and @edits.get(id)?.latest == (level.name, level.layout)
+live is_current = @id is some(id)
+  and @made is some(level)
+  and @edits.get(id) is some(it)
+  and it.latest.is_same_level(level)
 
 pub live selected: Piece? = if @is_current { @picked } else { none }
 
@@ -160,7 +162,7 @@ fn undo_warning() -> Text? {
 fn catch_up() {
   (some(open_id), some(level)) = (@id, @made) else return
   if @is_current { return }
-  @edits[open_id] = Edits { history: undo.History<Made>.new(), latest: (level.name, level.layout) }
+  @edits[open_id] = Edits { history: undo.History<Made>.new(), latest: level }
   @picked = none
 }
 
@@ -171,5 +173,5 @@ fn remember(version: Made) {
 fn save(version: Made) {
   open_id = @id else return
   saved.revise(open_id, version)
-  if edit @edits.get(open_id) is some(it) { it.latest = (version.name, version.layout) }
+  if edit @edits.get(open_id) is some(it) { it.latest = version }
 }

@@ -31,7 +31,7 @@ pub fn Shelf.gather(saved: Map<LevelId, Made>) -> Shelf {
 
   // No level is ever left out because of one that was saved after it.
   claim every id, level in saved {
-    result.levels.has(id) or is_too_late(id, level, result.levels)
+    result.levels.has(id) or is_crowded_out(id, level, result.levels)
   }
 
   // So a level that's added next is saved over no other.
@@ -41,7 +41,7 @@ pub fn Shelf.gather(saved: Map<LevelId, Made>) -> Shelf {
   ids = saved.keys().sorted()
   for at, id in ids {
     invariant every done in ids[..at] {
-      shelf.levels.has(done) or is_too_late(done, saved[done], shelf.levels)
+      shelf.levels.has(done) or is_crowded_out(done, saved[done], shelf.levels)
     }
 
     shelf.admit(id, saved[id])
@@ -53,7 +53,7 @@ pub fn Shelf.gather(saved: Map<LevelId, Made>) -> Shelf {
 fn Shelf.admit(edit self, id: LevelId, level: Made) {
   proved require has_no_twins(@levels) and every listed, _ in @levels { listed < id }
   claim has_no_twins(@levels) and id < @next_id and @differs_only_at(id, old self)
-  claim @levels.get(id) == level or (not @levels.has(id) and is_too_late(id, level, @levels))
+  claim @levels.get(id) == level or (not @levels.has(id) and is_crowded_out(id, level, @levels))
   claim if old @levels.size == 20 { identical(@levels, old @levels) }
 
   if not @is_full() and @twin_of(level) is none { @levels[id] = level }
@@ -66,7 +66,8 @@ spec fn has_no_twins(levels: Map<LevelId, Made>) -> Bool {
   }
 }
 
-spec fn is_too_late(id: LevelId, level: Made, levels: Map<LevelId, Made>) -> Bool {
+// Whether earlier levels have taken all of the places, or one of them is its twin.
+spec fn is_crowded_out(id: LevelId, level: Made, levels: Map<LevelId, Made>) -> Bool {
   (levels.size == 20 and every listed, _ in levels { listed < id })
     or any listed, other in levels { listed < id and are_twins(other, level) }
 }
@@ -86,8 +87,9 @@ pub fn Shelf.twin_of(self, level: Made) -> LevelId? {
   none
 }
 
+// Twins came from links to the same level.
 fn are_twins(one: Made, other: Made) -> Bool {
-  one.is_received and other.is_received and one.name == other.name and one.layout == other.layout
+  one.is_received and other.is_received and one.is_same_level(other)
 }
 
 // Each millisecond has this many numbers.
@@ -135,7 +137,7 @@ pub fn Shelf.receive(edit self, sent: Made) -> LevelId? {
   }
 
   for id, level in @levels {
-    if level.is_won() and level.name == sent.name and level.layout == sent.layout { return id }
+    if level.is_won() and level.is_same_level(sent) { return id }
   }
 
   @add(sent)
