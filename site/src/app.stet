@@ -11,8 +11,15 @@ import ./level_picker { LevelPicker }
 import ./my_levels { MyLevels }
 import ./notes { Notes }
 import ./results { Results, TrailPicture }
+import ./rules/shelf
+import ./saved
 import ./scoreboard { Scoreboard }
 import ./sound { SoundSwitch }
+
+// Nothing is erased but what `erased_by_delete` gives, which is proved to change no other level.
+claim before saved.erase(id) {
+  any shelf.erased_by_delete returned ids { ids.has(id) }
+}
 
 view Page() {
   <main

@@ -1,7 +1,9 @@
 import test_tabs { css, wait }
 
 import ./maker { kept, link_to }
-import ./onlooker { copied_link, figure, level_stars, scenery_color, scores, shows_hint, wait_for_download }
+import ./onlooker {
+  copied_link, figure, level_stars, scenery_color, scores, shows_hint, wait_for_download,
+}
 import ./player { draw_exit, play_stroke, run_to_end }
 import ./rules/fixtures { exit, played, ring_copy, slip, won_ring }
 import ./rules/geometry { point }

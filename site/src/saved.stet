@@ -8,7 +8,7 @@ import ./rules/made { Made }
 import ./rules/outcome { Outcome }
 import ./rules/progress { Best, Progress }
 import ./rules/round { Round }
-import ./rules/shelf { Entry, LevelId, Shelf, spread }
+import ./rules/shelf { Entry, LevelId, Shelf, erased_by_delete, spread }
 
 // Earlier versions of the game saved everything in these two. The keys below take precedence.
 live old_progress = storage.slot("ant-mill.progress", Progress {})
@@ -46,7 +46,7 @@ live all_levels: Map<LevelId, Made> = {
 pub live my_levels = Shelf.gather(@all_levels)
 
 // These were saved at the same time as another level, which took the last place or is the same.
-pub live turned_away: List<LevelId> = @all_levels.keys().filter(id => not @my_levels.levels.has(id))
+pub live turned_away: List<LevelId> = @my_levels.turned_away(@all_levels)
 
 // A tab hears of another's save a moment late, or not at all while it's frozen.
 pub fn read_levels_again() { @entries.read_again() }
@@ -61,10 +61,7 @@ pub fn revise(id: LevelId, version: Made) { change(it => it.revise(id, version))
 
 pub fn remove(id: LevelId) {
   read_levels_again()
-
-  // A level that was turned away would otherwise come up in this one's place.
-  for other in copy @turned_away { erase(other) }
-  erase(id)
+  for other in erased_by_delete(@all_levels, id) { erase(other) }
 }
 
 fn change<R: Owned>(make_change: pure fn(edit Shelf) -> R) -> R {

@@ -23,8 +23,6 @@ pub fn Made.is_won(self) -> Bool { @solution is not none }
 // Whether two are the same level: the same name, pieces, drops and time. What's been earned on
 // them, and where they came from, may differ.
 pub fn Made.is_same_level(self, other: Made) -> Bool {
-  claim result == (@name == other.name and @layout == other.layout)
-
   @name == other.name and @layout == other.layout
 }
 

@@ -92,6 +92,40 @@ fn are_twins(one: Made, other: Made) -> Bool {
   one.is_received and other.is_received and one.is_same_level(other)
 }
 
+// The saved levels that `gather` left out.
+pub fn Shelf.turned_away(self, saved: Map<LevelId, Made>) -> List<LevelId> {
+  saved.keys().filter(id => not @levels.has(id))
+}
+
+// The numbers to erase from what's saved, to delete one level. Any that was turned away goes first,
+// or it would come up in this one's place.
+pub fn erased_by_delete(saved: Map<LevelId, Made>, id: LevelId) -> List<LevelId> {
+  Shelf.gather(saved).turned_away(saved) + [id]
+}
+
+// Once those are erased, "My levels" has lost that level, and no other has gone, come or changed.
+pub proof fn delete_changes_no_other(
+  id: LevelId,
+  saved: Map<LevelId, Made>,
+  left: Map<LevelId, Made>,
+  before: Shelf,
+  after: Shelf,
+) {
+  require identical(before, Shelf.gather(saved)), identical(after, Shelf.gather(left))
+  require every other: LevelId {
+    left.get(other) == if erased_by_delete(saved, id).has(other) { none } else { saved.get(other) }
+  }
+
+  claim not after.levels.has(id) and after.differs_only_at(id, before)
+
+  // What's left was all listed before, so it has no twins, and too few to crowd any of it out.
+  prove every other: LevelId {
+    left.get(other) == if other == id { none } else { before.levels.get(other) }
+  }
+
+  pigeonhole(after.levels.keys(), it => it, before.levels.keys())
+}
+
 // Each millisecond has this many numbers.
 pub const spread = 1_000_000
 

@@ -34,6 +34,14 @@ test "of the levels that tabs saved at once, only a second link to the very same
   expect Shelf.gather(saved).levels.keys() == [4, 5, 6, 7, 8]
 }
 
+test "a Delete also erases what was turned away, so that none comes up in the level's place" {
+  sent = Made { ..won_ring(), is_received: true }
+  var saved = copy ring_copies(19).levels
+  for (id, level) in [(30, sent), (31, sent), (32, won_ring())] { saved[id] = level }
+  expect erased_by_delete(saved, 7) == [31, 32, 7] and erased_by_delete(saved, 30) == [31, 32, 30]
+  expect erased_by_delete(ring_copies(3).levels, 1) == [1]
+}
+
 test "a level is numbered after those that are there, even if the clock has gone back" {
   var shelf = Shelf()
   shelf.skip_to(20, 7)
