@@ -12,6 +12,7 @@ import ./rules/shelf { LevelId }
 import ./rules/stroke { Dab }
 import ./rules/round { ticks_per_second }
 import ./saved
+import ./stored
 
 // A made level is held whole, since it may not be kept, or may be changed during the round.
 type Choice = built_in(LevelIndex) | custom(Made, kept_as: LevelId?)
@@ -116,7 +117,7 @@ pub fn resume() {
 // Every round but a replay starts here, on the level as it now stands. If that can't be played, the
 // editor opens over the round.
 fn set_up() -> Play {
-  saved.read_levels_again()
+  stored.read_levels_again()
   if @kept is some(level) {
     if is_playable(level.layout) { take_up(level) } else { _ = draft.open(level, @kept_id) }
   }

@@ -4,7 +4,7 @@ import test_tabs { BrowserTab }
 
 import ./rules/made { Made }
 import ./rules/parcel { parcel_of }
-import ./rules/shelf { Entry }
+import ./stored { Entry }
 import ./visitor { EarlierLevels, open_game }
 
 pub fn link_to(made: Made) -> Text {

@@ -109,6 +109,6 @@ fn delete(id: LevelId, name: Text) {
     is_destructive: true,
   ) {
     if game.kept_id == id { game.open_level(game.first_unwon_level()) }
-    saved.remove(id)
+    saved.delete(id)
   }
 }

@@ -3,7 +3,7 @@ import json { Json }
 import test_tabs { BrowserTab, open_blank_tab, wait }
 
 import ./rules/made { Made }
-import ./rules/shelf { Entry }
+import ./stored { Entry }
 
 // Few frames keep a long round quick to test, and the ticks come at the same rate anyway.
 pub fn open_game(address: Str = "/") -> BrowserTab { open_in("tab", address) }

@@ -9,6 +9,7 @@ import ../rules/layout { Layout, Name, Piece, layout_of, plain_field }
 import ../rules/made { Made }
 import ../rules/shelf { LevelId }
 import ../saved
+import ../stored
 
 pub var id: LevelId? = none
 
@@ -122,7 +123,7 @@ pub action take_back() {
   skip if running
 
   finish_typing()
-  saved.read_levels_again()
+  stored.read_levels_again()
   catch_up()
   if undo_warning() is some(detail) {
     asked_about = @id

@@ -1,6 +1,5 @@
-// "My levels": the levels that a player has made or been sent, which are kept in their browser.
-import json { Json }
-
+// "My levels": the levels that a player has made or been sent. A Shelf is never saved whole. It's
+// gathered from the saved levels each time that they're read.
 import ./made { Made }
 import ./round { Round }
 
@@ -11,15 +10,10 @@ pub type LevelId = Int
 
 pub type Shelf { pub readonly levels: Map<LevelId, Made> = Map(), next_id: LevelId = 0 }
   claim @levels.size <= 20
-  // No number is used twice, so a round on a deleted level can't count toward a new one.
+  // A level that's added gets a number above all that are here. A deleted level's number is
+  // forgotten at the next `gather`, so only `skip_to` keeps that from being used again.
   claim every id, _ in @levels { id < @next_id }
   claim every method { @next_id >= old @next_id }
-
-pub Shelf is Json
-
-// What's saved under a level's number. None hides one that an earlier version of the game saved.
-pub data Entry { level: Made? }
-pub Entry is Json { is_saved = true }
 
 pub fn Shelf.new() -> Shelf { Shelf {} }
 
@@ -175,12 +169,6 @@ pub fn Shelf.receive(edit self, sent: Made) -> LevelId? {
   }
 
   @add(sent)
-}
-
-pub fn Shelf.remove(edit self, id: LevelId) {
-  claim not @levels.has(id) and @differs_only_at(id, old self)
-
-  @levels.retain((other, _) => other != id)
 }
 
 // Another tab may have deleted the level, and then these two do nothing.

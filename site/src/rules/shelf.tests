@@ -10,18 +10,19 @@ fn ring_copies(count: Int) -> Shelf {
   shelf
 }
 
-test "a round counts toward just one of several levels that are alike, and it's all saved" {
+test "a round counts toward just one of several levels that are alike" {
   var shelf = ring_copies(3)
   shelf.record(1, played(ring_copy().level("The Ring"), [exit]))
   expect shelf.levels.values().map(level => level.best.stars) == [0, 3, 0]
-  expect json.try_decode<Shelf>(json.encode(shelf)) == shelf
 }
 
 test "a link adds its level once, and a full shelf takes nothing until a level is deleted" {
   sent = Made { ..won_ring(), is_received: true }
   var shelf = ring_copies(20)
   expect shelf.add(sent) is none and shelf.receive(sent) is none and shelf == ring_copies(20)
-  shelf.remove(7)
+  var saved = copy shelf.levels
+  for id in erased_by_delete(shelf.levels, 7) { _ = saved.swap_remove(id) }
+  shelf = Shelf.gather(saved)
   expect shelf.receive(sent) == 20 and shelf.receive(sent) == 20 and shelf.levels.size == 20
   expect shelf.receive(Made { ..sent, name: "Another" }) is none
 }
