@@ -2,6 +2,7 @@
 import icons { Icon }
 import widgets/shortcuts { Command }
 
+import ./chosen
 import ./game
 import ./made_bar { MadeBar }
 
@@ -27,7 +28,7 @@ fn run(control: Control) {
     :take_back => game.take_back()
     :fast => game.toggle_fast()
     :restart => game.start_over()
-    :hint => game.toggle_hint()
+    :hint => chosen.toggle_hint()
   }
 }
 
@@ -40,8 +41,8 @@ pub view Controls() {
     <Button
       control={:hint}
       icon={icons.lightbulb}
-      is_on={game.shows_hint}
-      is_usable={not game.hint.is_empty()}
+      is_on={chosen.shows_hint}
+      is_usable={not chosen.hint.is_empty()}
     />
     <MadeBar/>
   </div>

@@ -1,6 +1,7 @@
 // The field on the page: a canvas of scenery, under one that's redrawn at every frame.
 import browser
 
+import ./chosen
 import ./cursor
 import ./draw/ants { AntSheet }
 import ./draw/brush { Pen }
@@ -19,7 +20,7 @@ pub view Field() {
     <canvas
       id="scenery"
       aria-hidden="true"
-      key={game.openings}
+      key={chosen.openings}
       on.mount={keep_painted(element, :scenery)}
     ></canvas>
     <canvas
@@ -64,8 +65,8 @@ fn draw_frame(pen: Pen, haze: Haze, sheet: AntSheet) {
   marks.draw_strokes(pen, game.round.dabs, game.round.tick)
   sheet.draw_arrivals(pen, game.round, game.tracks.arrivals, game.spare_ticks)
   sheet.draw_marching(pen, game.round, game.spare_ticks)
-  if game.shows_hint {
-    guides.draw_hint(pen, game.hint, game.round, hand.is_drawing)
+  if chosen.shows_hint {
+    guides.draw_hint(pen, chosen.hint, game.round, hand.is_drawing)
   }
 
   for mill in game.new_mills { marks.draw_warning(pen, mill, game.round.tick) }

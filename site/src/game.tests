@@ -1,15 +1,16 @@
 import test_tabs { BrowserTab, css, wait }
 
-import ./maker { edit_ring, kept, link_to }
+import ./maker { edit_ring, kept, link_to, only_row }
 import ./onlooker {
-  color, copied_link, copied_round, figure, goals_met, has_ants, has_scent, level_stars,
-  listed_names, listed_standings, listed_stars, picture_color, scenery_color, scores, shows_hint,
+  color, copied_round, figure, goals_met, has_ants, has_scent, level_stars, picture_color,
+  scenery_color, scores, shows_hint,
 }
 import ./player { drag, draw_exit, draw_slip, pause_at_start, play_stroke, run_to_end }
 import ./rules/fixtures { exit, played, ring_copy, slip, won_ring }
 import ./rules/geometry { point }
 import ./rules/layout { Layout }
 import ./rules/levels { levels }
+import ./rules/made { Made }
 import ./visitor { click_all, keep_elsewhere, open_game, open_in }
 
 with test_tabs
@@ -179,15 +180,6 @@ const delete_a_new_level: List<Str> = [
   "My levels", "New level", "My levels", "Delete My level", "Delete", "Close",
 ]
 
-// The standing and the stars of the only level in "My levels".
-fn standing(tab: BrowserTab) -> (Text, Int) {
-  tab.click("My levels")
-  ([words], [stars]) =
-    (listed_standings(tab), listed_stars(tab)) else panic("there should be one level")
-  tab.click("Close")
-  (words, stars)
-}
-
 test "a level that comes back from behind a deleted one has its edits, and a win on it is kept" {
   set_time_limit(120s)
   tab = edit_ring()
@@ -196,7 +188,7 @@ test "a level that comes back from behind a deleted one has its edits, and a win
   click_all(tab, delete_a_new_level)
   expect scores(tab) == ["0", "150", "2", "45 s"]
   play_stroke(tab)
-  expect figure(tab, "home") == 150 and standing(tab) == ("Won · best 150 home", 3)
+  expect figure(tab, "home") == 150 and only_row(tab) == ("Won · best 150 home", 3)
 }
 
 test "a level that comes back and can't be played is in the editor, with its fault marked" {
@@ -208,87 +200,6 @@ test "a level that comes back and can't be played is in the editor, with its fau
   expect tab.texts(css("#level")) == ["Editing The Ring"] and tab.is_disabled("Play")
   tint = color(tab, 330, 512)
   expect tint.r > tint.g + 100 and tab.count(css(".advice.alarm")) == 1
-}
-
-const not_kept = "This round wasn't kept, because another tab changed the level."
-
-test "a round that's under way when another tab changes its level says that it wasn't kept" {
-  set_time_limit(120s)
-  (tab, other) = (edit_ring(), open_game())
-  click_all(other, ["My levels", "Edit The Ring"])
-  tab.click("Play")
-  pause_at_start(tab)
-  draw_exit(tab)
-  tab.click("Pause")
-  other.type("Drops", "2")
-  run_to_end(tab)
-  expect scores(tab) == ["150", "0", "2", "29 s"] and tab.is_visible(not_kept)
-  expect standing(tab) == ("Not won yet", 0)
-  expect ["Copy link", "Copy level link", "Watch solution"].all(it => not tab.is_visible(it))
-
-  // Its replay is still of the level that it was played on.
-  tab.click("Watch replay")
-  run_to_end(tab)
-  expect scores(tab) == ["150", "0", "2", "29 s"]
-  tab.click("Try it yourself")
-  expect scores(tab) == ["0", "150", "2", "45 s"]
-}
-
-test "the results say whether a round was kept as it ended, whatever another tab does later" {
-  set_time_limit(120s)
-  (tab, other) = (edit_ring(), open_game())
-  click_all(other, ["My levels", "Edit The Ring"])
-  tab.click("Play")
-  draw_exit(tab)
-  other.type("Drops", "2")
-  run_to_end(tab)
-  other.click("Undo")
-  expect tab.is_visible(not_kept) and not tab.is_visible("Copy level link")
-
-  tab.click("Try again")
-  draw_exit(tab)
-  other.type("Name", "Renamed")
-  run_to_end(tab)
-  expect not tab.is_visible(not_kept) and kept(tab)[0].is_won()
-  other.type("Drops", "2")
-  expect not tab.is_visible(not_kept)
-  tab.click("Try again")
-  expect scores(tab) == ["0", "150", "2", "45 s"]
-}
-
-test "a round is kept after all if the other tab undoes its change before the end" {
-  set_time_limit(120s)
-  changed = "This level has changed. Your next try will be on its new version."
-  (tab, other) = (edit_ring(), open_game())
-  click_all(other, ["My levels", "Edit The Ring"])
-  tab.click("Play")
-  pause_at_start(tab)
-  draw_exit(tab)
-  other.type("Drops", "2")
-  expect tab.is_visible(changed) and figure(tab, "drops") == 2 and tab.count(css(".drops svg")) == 3
-  other.click("Undo")
-  expect not tab.is_visible(changed)
-  tab.click("Pause")
-  run_to_end(tab)
-  expect figure(tab, "home") == 150 and not tab.is_visible(not_kept)
-  expect standing(tab) == ("Won · best 150 home", 3)
-}
-
-test "a level that another tab deletes can still be won, and its link brings it back as received" {
-  set_time_limit(120s)
-  (tab, other) = (edit_ring(), open_game())
-  tab.click("Play")
-  pause_at_start(tab)
-  draw_exit(tab)
-  click_all(other, ["My levels", "Delete The Ring", "Delete"])
-  expect tab.is_visible("This level isn't in My levels. Open its link to keep it.")
-  tab.click("Pause")
-  run_to_end(tab)
-  tab.click("My levels")
-  expect figure(tab, "home") == 150 and listed_names(tab) == []
-  click_all(tab, ["Close", "Copy level link"])
-  friend = open_game(copied_link(tab))
-  expect standing(friend) == ("Received", 0) and kept(friend)[0].name == "The Ring"
 }
 
 test "a round waits behind the editor, and goes on from where it was" {

@@ -1,4 +1,5 @@
 // A button for each level, under the name of the one that's open.
+import ./chosen
 import ./editor/draft
 import ./game
 import ./my_levels
@@ -10,7 +11,7 @@ pub view LevelPicker() {
     <p id="level">
       if draft.is_open {
         <span>"Editing"</span>" "
-      } else if game.level_index is some(index) {
+      } else if chosen.index is some(index) {
         <span>"Level {index + 1}"</span>" "
       }
       {draft.made?.name else game.round.level.name}
@@ -22,7 +23,7 @@ pub view LevelPicker() {
         <button
           title="{level.name}: {stars} of 3 stars"
           aria-label="Level {index + 1}, {level.name}"
-          aria-current={index == game.level_index and not draft.is_open}
+          aria-current={index == chosen.index and not draft.is_open}
           on.click={open_level(index)}
         >
           "{index + 1}"
@@ -35,5 +36,5 @@ pub view LevelPicker() {
 
 fn open_level(index: LevelIndex) {
   draft.close()
-  game.open_level(index)
+  game.open(:built_in(index))
 }

@@ -1,6 +1,7 @@
 // What a made level offers beside a round's own buttons.
 import icons { Icon }
 
+import ./chosen
 import ./editor/draft
 import ./game
 import ./rules/made { Made }
@@ -10,22 +11,22 @@ import ./saved
 import ./sharing
 
 pub view MadeBar() {
-  made = game.made else return
+  made = chosen.made else return
 
   <div class="made-bar">
-    <button class="whole-row" on.click={_ = draft.open(made, game.kept_id)}>
+    <button class="whole-row" on.click={_ = draft.open(made, chosen.kept_id)}>
       <Icon name={icons.pencil}/>if made.is_received { "Edit a copy" } else { "Edit" }
     </button>
-    if game.is_outdated {
+    if chosen.is_outdated {
       <p>"This level has changed. Your next try will be on its new version."</p>
     } else {
       <Rewards level={made}/>
     }
-    if game.kept_id is none and saved.my_levels.is_full() {
+    if chosen.kept_id is none and saved.my_levels.is_full() {
       <p>
         "My levels is full, so this level isn't kept. Delete one of the {capacity}, and open its link again."
       </p>
-    } else if game.kept_id is none {
+    } else if chosen.kept_id is none {
       <p>"This level isn't in My levels. Open its link to keep it."</p>
     }
   </div>

@@ -2,6 +2,7 @@
 import json { Json }
 import test_tabs { BrowserTab }
 
+import ./onlooker { listed_standings, listed_stars }
 import ./rules/made { Made }
 import ./rules/parcel { parcel_of }
 import ./stored { Entry }
@@ -36,4 +37,13 @@ pub fn kept(tab: BrowserTab) -> List<Made> {
 
 fn read_key<T: Json + Owned>(tab: BrowserTab, key: Str) -> T? {
   json.try_decode<T>(try tab.stored(:local, key)) else panic("{key} can't be read")
+}
+
+// The standing and the stars of the only level in "My levels".
+pub fn only_row(tab: BrowserTab) -> (Text, Int) {
+  tab.click("My levels")
+  ([words], [stars]) =
+    (listed_standings(tab), listed_stars(tab)) else panic("there should be one level")
+  tab.click("Close")
+  (words, stars)
 }

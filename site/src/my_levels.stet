@@ -2,6 +2,7 @@
 import icons { Icon }
 import widgets/dialog
 
+import ./chosen
 import ./editor/draft
 import ./game
 import ./rules/faults { is_playable }
@@ -96,7 +97,7 @@ view Row(id: LevelId, level: Made) {
 
 fn play(id: LevelId, level: Made) {
   draft.close()
-  game.open_made(level, id)
+  game.open(:custom(level, id))
   @is_open = false
 }
 
@@ -108,7 +109,7 @@ fn delete(id: LevelId, name: Text) {
     accept: "Delete",
     is_destructive: true,
   ) {
-    if game.kept_id == id { game.open_level(game.first_unwon_level()) }
+    if chosen.kept_id == id { game.open(chosen.first_unwon()) }
     saved.delete(id)
   }
 }

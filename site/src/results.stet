@@ -3,6 +3,7 @@ import browser
 import icons { Icon }
 import widgets/toasts
 
+import ./chosen
 import ./draw/trails
 import ./game
 import ./made_bar { MadeBar }
@@ -24,7 +25,7 @@ pub view TrailPicture() {
 
 pub view Results() {
   live outcome = outcome_of(game.round)
-  live best = (game.made?.best else saved.best(game.round.level)).home
+  live best = (chosen.made?.best else saved.best(game.round.level)).home
 
   <section class="results" aria-label="Results">
     <h2 tabindex="-1" autofocus>{@outcome.headline()}</h2>
@@ -38,7 +39,7 @@ pub view Results() {
       }
       if @best > @outcome.home { " Your best is {@best}." }
     </p>
-    if game.was_too_late {
+    if game.ended_outdated {
       <p class="alert warning">"This round wasn't kept, because another tab changed the level."</p>
     }
     <ul class="goals">
@@ -53,11 +54,11 @@ pub view Results() {
       }
     </ul>
     <div class="buttons">
-      if game.next_level is some(next) {
+      if chosen.next_index is some(next) {
         <button
           class="whole-row"
           class.primary={@outcome.stars() > 0}
-          on.click={game.open_level(next)}
+          on.click={game.open(:built_in(next))}
         >
           "Next level"<Icon name={icons.arrow_right}/>
         </button>

@@ -3,6 +3,7 @@ import browser
 import router
 import widgets/toasts
 
+import ./chosen
 import ./editor/draft
 import ./game
 import ./rules/made { Made }
@@ -11,13 +12,13 @@ import ./rules/recording { Recording }
 import ./rules/stroke { Dab }
 import ./saved
 
-pub live has_links = game.made?.is_won() else true
+pub live has_links = chosen.made?.is_won() else true
 
 pub fn copy_link() {
-  query = if game.level_index is some(level) {
+  query = if chosen.index is some(level) {
     "replay={Recording { level, dabs: game.round.dabs }.code()}"
   } else {
-    made_query(game.made else return, game.round.dabs) else return
+    made_query(chosen.made else return, game.round.dabs) else return
   }
 
   await copy_address(query, "Copied a link that replays this round.")
@@ -43,7 +44,7 @@ fn copy_address(query: Text, message: Text) {
 task open_link {
   code = router.query("replay") else return
   if recording.from_code(code) is some(shared) {
-    game.open_level(shared.level)
+    game.open(:built_in(shared.level))
     game.watch(shared.dabs)
   } else {
     toasts.show("That replay link is damaged, or from another version of the game.", kind: :error)
@@ -57,13 +58,13 @@ task open_link {
 task open_level_link {
   code = level_code() else return
   if parcel.from_code(code) is some(sent) {
-    game.open_made(sent.received(), saved.receive(sent.received()))
-    opening = game.openings
+    game.open(:custom(sent.received(), saved.receive(sent.received())))
+    opening = chosen.openings
     if sent.replay is some(dabs) {
       game.watch(dabs)
       await until not game.is_replay or draft.is_open
     } else {
-      await until game.openings != opening or draft.is_open
+      await until chosen.openings != opening or draft.is_open
     }
   } else {
     toasts.show(

@@ -3,6 +3,7 @@ import extra/undo
 import widgets/dialog
 import widgets/toasts
 
+import ../chosen
 import ../game
 import ../rules/faults { is_playable }
 import ../rules/layout { Layout, Name, Piece, layout_of, plain_field }
@@ -43,7 +44,7 @@ pub fn start_plain() -> Bool { start("My level", plain_field) }
 
 // Copies the level that's on the screen.
 pub fn start_copy() -> Bool {
-  if (@made else game.made) is some(original) { return start(original.name, original.layout) }
+  if (@made else chosen.made) is some(original) { return start(original.name, original.layout) }
   level = game.round.level
   start(level.name, layout_of(level) else panic("{level.name} is outside the editor's limits"))
 }
@@ -88,7 +89,7 @@ fn show(level: LevelId?) {
 pub fn play() {
   level = @made else return
   if not is_playable(level.layout) { return }
-  game.open_made(level, @id)
+  game.open(:custom(level, @id))
   close()
 }
 
