@@ -1,4 +1,5 @@
 // One line that says what's going on, or what to do next.
+import ./clock
 import ./cursor
 import ./game
 
@@ -8,7 +9,7 @@ live advice: Text = if cursor.start is not none {
   "Move to where the stroke should end, and press Enter. Escape cancels it."
 } else if cursor.place is not none and not game.round.has_begun() {
   "Move with the arrows, or finely with Shift. Press Enter where the stroke should start."
-} else if game.is_paused {
+} else if clock.is_paused {
   if game.can_draw { "Paused. You can still draw." } else { "Paused." }
 } else if game.is_replay {
   "This is a replay, with the same strokes at the same ticks. Press Restart to try it yourself."

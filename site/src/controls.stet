@@ -3,8 +3,10 @@ import icons { Icon }
 import widgets/shortcuts { Command }
 
 import ./chosen
+import ./clock
 import ./game
 import ./made_bar { MadeBar }
+import ./strokes
 
 type Control = pause | take_back | fast | restart | hint
 
@@ -24,9 +26,9 @@ pub fn press_key(event: KeyEvent) {
 
 fn run(control: Control) {
   match control {
-    :pause => game.toggle_pause()
-    :take_back => game.take_back()
-    :fast => game.toggle_fast()
+    :pause => clock.toggle_pause()
+    :take_back => strokes.take_back()
+    :fast => clock.toggle_fast()
     :restart => game.start_over()
     :hint => chosen.toggle_hint()
   }
@@ -34,9 +36,9 @@ fn run(control: Control) {
 
 pub view Controls() {
   <div class="controls">
-    <Button control={:pause} icon={icons.pause} is_on={game.is_paused}/>
+    <Button control={:pause} icon={icons.pause} is_on={clock.is_paused}/>
     <Button control={:take_back} icon={icons.undo_2} is_usable={game.can_take_back}/>
-    <Button control={:fast} icon={icons.fast_forward} is_on={game.is_fast}/>
+    <Button control={:fast} icon={icons.fast_forward} is_on={clock.is_fast}/>
     <Button control={:restart} icon={icons.rotate_ccw}/>
     <Button
       control={:hint}

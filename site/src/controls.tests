@@ -1,6 +1,6 @@
 import test_tabs { css, role, wait }
 
-import ./maker { edit_ring }
+import ./maker { edit_ring, kept }
 import ./onlooker { figure, goals_met, has_scent, scores }
 import ./player { drag, draw_exit, draw_slip, pause_at_start, run_to_end }
 import ./visitor { open_game }
@@ -91,6 +91,16 @@ test "Take back doesn't flicker while two strokes bring the ants home" {
   }
 
   expect scores(tab) == ["150", "0", "1", "29 s"]
+}
+
+test "a z in a level's name is just a letter" {
+  tab = open_game()
+  draw_slip(tab)
+  tab.click("My levels")
+  tab.click("Copy this level")
+  tab.type("Name", "Ring")
+  tab.press_in("Name", "z")
+  expect tab.value("Name") == "Ringz" and kept(tab)[0].name == "Ringz"
 }
 
 test "in any window, Take back is beside Pause, with all of its label" {

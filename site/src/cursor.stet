@@ -2,6 +2,7 @@
 import ./game
 import ./rules/geometry { Point, point }
 import ./rules/stroke { shortest_stroke }
+import ./strokes
 
 // The cursor only shows once a key has been used.
 pub var place: Point? = none
@@ -15,7 +16,7 @@ task put_away {
 
 // The cursor stays where it is, ready for another try.
 task forget_start {
-  restart on game.take_backs
+  restart on strokes.take_backs
 
   @start = none
 }
@@ -58,8 +59,8 @@ fn mark() {
   here = current_place()
   @place = here
   if @start.take() is some(from) {
-    if from.distance(here) >= shortest_stroke and game.begin_stroke(from) is some(stroke) {
-      game.extend_stroke(stroke, here)
+    if from.distance(here) >= shortest_stroke and strokes.begin(from) is some(stroke) {
+      strokes.extend(stroke, here)
     }
   } else if game.can_draw {
     @start = here

@@ -2,6 +2,7 @@
 import browser
 
 import ./chosen
+import ./clock
 import ./cursor
 import ./draw/ants { AntSheet }
 import ./draw/brush { Pen }
@@ -63,8 +64,8 @@ fn draw_frame(pen: Pen, haze: Haze, sheet: AntSheet) {
   haze.draw(pen, game.round.world)
   if not game.round.has_begun() { guides.draw_signs(pen, camera, game.round) }
   marks.draw_strokes(pen, game.round.dabs, game.round.tick)
-  sheet.draw_arrivals(pen, game.round, game.tracks.arrivals, game.spare_ticks)
-  sheet.draw_marching(pen, game.round, game.spare_ticks)
+  sheet.draw_arrivals(pen, game.round, game.tracks.arrivals, clock.spare_ticks)
+  sheet.draw_marching(pen, game.round, clock.spare_ticks)
   if chosen.shows_hint {
     guides.draw_hint(pen, chosen.hint, game.round, hand.is_drawing)
   }

@@ -1,10 +1,9 @@
-// The round that's on the screen, and the clock that drives it.
+// The round that's on screen: how it starts, moves on and ends.
 import ./chosen { Choice }
+import ./clock
 import ./editor/draft
-import ./rules/geometry { Point }
 import ./rules/play { Play }
 import ./rules/recording { is_early }
-import ./rules/round { ticks_per_second }
 import ./rules/stroke { Dab }
 
 var play = Play(chosen.level())
@@ -13,18 +12,8 @@ pub live round = @play.run.round
 pub live tracks = @play.run.tracks
 pub live new_mills = @play.run.new_mills
 
-// The part of a tick that has gone by since the last whole one.
-pub var spare_ticks = 0.0
-
 // This goes up each time that a round starts afresh.
 pub var attempt = 0
-
-// This goes up each time that a stroke is taken back.
-pub var take_backs = 0
-
-// The player can still draw while the round is paused.
-pub var is_paused = false
-pub var is_fast = false
 
 // Whether the round was played to its end on an outdated version, and so counted for nothing.
 pub var ended_outdated = false
@@ -33,10 +22,6 @@ pub live is_finished = @round.is_over()
 pub live is_replay = @play.script is not none
 pub live can_draw = not @is_replay and @round.drops_left() > 0
 pub live can_take_back = @play.can_take_back()
-
-pub fn toggle_pause() { @is_paused = not @is_paused }
-
-pub fn toggle_fast() { @is_fast = not @is_fast }
 
 pub fn open(choice: Choice) {
   chosen.open(choice)
@@ -73,54 +58,13 @@ fn set_up() {
 fn begin_attempt() {
   @attempt += 1
   @ended_outdated = false
-  @is_paused = false
-  @is_fast = false
+  clock.reset_pace()
 }
 
-// Whoever begins a stroke is given this, and needs it to carry the stroke on.
-pub type Stroke { attempt: Int, take_backs: Int, drops_left: Int }
-
-fn latest_stroke() -> Stroke {
-  Stroke { attempt: @attempt, take_backs: @take_backs, drops_left: @round.drops_left() }
-}
-
-// A stroke is over once another has begun, any has been taken back, or the round has started
-// afresh.
-pub fn is_latest(stroke: Stroke) -> Bool { stroke == latest_stroke() }
-
-pub fn begin_stroke(place: Point) -> Stroke? {
-  if not @play.begin_stroke(place) { return none }
-
-  // On a made level, the ants may all be home before the first stroke.
-  if @round.is_over() { finish() }
-  latest_stroke()
-}
-
-pub fn extend_stroke(stroke: Stroke, target: Point) {
-  if is_latest(stroke) { @play.extend_stroke(target) }
-}
-
-pub fn take_back() {
-  if not @play.take_back() { return }
-  @take_backs += 1
-
-  // Without that stroke, the ants may all be home by now, or the mill due to be set up again.
-  if @round.is_over() { finish() }
-}
-
-// A hidden tab gets no frames, so a longer gap than this many milliseconds counts as this one.
-const longest_frame = 250.0
-
-// Runs as many whole ticks as the time allows, so that the frame rate can't change a result.
 pub fn pass_time(milliseconds: F64) {
-  if @is_paused { return }
+  if clock.is_paused { return }
   skip_ahead()
-  seconds = milliseconds.clamp(0.0, longest_frame) / 1000.0
-  @spare_ticks += seconds * F64(ticks_per_second) * (if @is_fast { 4.0 } else { 1.0 })
-  while @spare_ticks >= 1.0 {
-    @spare_ticks -= 1.0
-    if not @round.is_over() { tick() }
-  }
+  for _ in 0..clock.ticks_due(milliseconds) { tick() }
 }
 
 // A replay hurries through the wait for its first stroke, a little at each frame.
@@ -130,9 +74,15 @@ fn skip_ahead() {
   }
 }
 
-fn tick() {
-  @play.advance()
-  if @round.is_over() { finish() }
+fn tick() { change(it => it.advance()) }
+
+// Every move in a round is made here, since it isn't only a tick that can end one. The ants may all
+// be home before the first stroke, or would be by now without one that's taken back.
+pub fn change<R: Owned>(make_move: pure fn(edit Play) -> R) -> R {
+  was_over = @round.is_over()
+  result = make_move(edit @play)
+  if @round.is_over() and not was_over { finish() }
+  result
 }
 
 fn finish() {

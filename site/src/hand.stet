@@ -2,20 +2,23 @@
 import browser
 
 import ./draw/camera { Camera }
-import ./game { Stroke }
+import ./game
 import ./rules/geometry { Point }
 import ./rules/stroke { shortest_stroke }
+import ./strokes { Stroke }
 
 // Only the pointer that began a stroke can carry it on, so a second finger does nothing.
 type Grip = lifted | pressed(pointer: Int, at: Point) | drawing(pointer: Int, stroke: Stroke)
 
 var grip = Grip.lifted
 
-pub live is_drawing = @grip is :drawing(_, stroke) and game.is_latest(stroke)
+pub live is_drawing = @grip is :drawing(_, stroke) and strokes.is_latest(stroke)
 
 // A drag doesn't carry over into the next attempt, or go on once a stroke has been taken back.
+// `strokes.is_latest` can't see to that alone. A press has no stroke for it to refuse yet, and a
+// grip that's left held would shut out other fingers, as no lift is heard once the field has gone.
 task let_go {
-  restart on game.attempt, game.is_finished, game.take_backs
+  restart on game.attempt, game.is_finished, strokes.take_backs
 
   @grip = :lifted
 }
@@ -40,16 +43,10 @@ pub fn move(event: PointerEvent) {
   if @grip is :pressed(pointer, start)
       and pointer == event.id
       and start.distance(place) >= shortest_stroke {
-    @grip = if game.begin_stroke(start) is some(stroke) {
-      :drawing(pointer, stroke)
-    } else {
-      :lifted
-    }
+    @grip = if strokes.begin(start) is some(stroke) { :drawing(pointer, stroke) } else { :lifted }
   }
 
-  if @grip is :drawing(pointer, stroke) and pointer == event.id {
-    game.extend_stroke(stroke, place)
-  }
+  if @grip is :drawing(pointer, stroke) and pointer == event.id { strokes.extend(stroke, place) }
 }
 
 pub fn lift(event: PointerEvent) {
