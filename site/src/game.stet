@@ -1,7 +1,7 @@
 // The round that's on screen: how it starts, moves on and ends.
 import ./chosen { Choice }
 import ./clock
-import ./editor/draft
+import ./editor/opening
 import ./rules/play { Play }
 import ./rules/recording { is_early }
 import ./rules/stroke { Dab }
@@ -51,7 +51,7 @@ pub fn resume() {
 // editor opens over the older version.
 fn set_up() {
   chosen.refresh()
-  if chosen.standing is :outdated(id, _, unplayable) { _ = draft.open(unplayable, id) }
+  if chosen.standing is :outdated(id, _, unplayable) { _ = opening.open(unplayable, id) }
   @play = Play(chosen.level())
 }
 

@@ -1,6 +1,7 @@
 // A button for each level, under the name of the one that's open.
 import ./chosen
 import ./editor/draft
+import ./editor/opening
 import ./game
 import ./my_levels
 import ./rules/levels { LevelIndex, levels }
@@ -35,6 +36,6 @@ pub view LevelPicker() {
 }
 
 fn open_level(index: LevelIndex) {
-  draft.close()
+  opening.close()
   game.open(:built_in(index))
 }

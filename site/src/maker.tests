@@ -47,3 +47,10 @@ pub fn only_row(tab: BrowserTab) -> (Text, Int) {
   tab.click("Close")
   (words, stars)
 }
+
+const how_to_win = "To get a hint and a link, play this level and get nine in ten home."
+
+pub fn has_link(tab: BrowserTab) -> Bool {
+  expect tab.is_visible(how_to_win) != tab.is_visible("Copy level link")
+  tab.is_visible("Copy level link")
+}

@@ -3,7 +3,7 @@ import icons { Icon }
 import widgets/dialog
 
 import ./chosen
-import ./editor/draft
+import ./editor/opening
 import ./game
 import ./rules/faults { is_playable }
 import ./rules/made { Made }
@@ -25,10 +25,10 @@ pub view MyLevels() {
       </button>
     </header>
     <div class="row">
-      <button class="primary" on.click={@is_open = not draft.start_plain()}>
+      <button class="primary" on.click={@is_open = not opening.start_plain()}>
         <Icon name={icons.plus}/>"New level"
       </button>
-      <button on.click={@is_open = not draft.start_copy()}>
+      <button on.click={@is_open = not opening.start_copy()}>
         <Icon name={icons.files}/>"Copy this level"
       </button>
     </div>
@@ -80,7 +80,7 @@ view Row(id: LevelId, level: Made) {
       <button
         class="small"
         aria-label="Edit {level.name}"
-        on.click={@is_open = not draft.open(level, id)}
+        on.click={@is_open = not opening.open(level, id)}
       >
         "Edit"
       </button>
@@ -96,7 +96,7 @@ view Row(id: LevelId, level: Made) {
 }
 
 fn play(id: LevelId, level: Made) {
-  draft.close()
+  opening.close()
   game.open(:custom(level, id))
   @is_open = false
 }

@@ -1,15 +1,19 @@
 // The editor, which takes the places of the scoreboard, the field and the controls.
 import icons { Icon }
 
+import ../game
 import ../made_bar { Rewards }
 import ../rules/editing { Tool }
-import ../rules/faults { faults_of, reasons_for }
+import ../rules/faults { faults_of, is_playable, reasons_for }
 import ../rules/made { Made }
+import ../rules/stroke { Dab }
 import ./draft
+import ./opening
 import ./plan { Plan }
 import ./selection { Selection }
 import ./settings { Settings }
 import ./tools
+import ./undoing
 
 table tool_label(tool: Tool) -> Str {
   :move   => "Move"
@@ -34,10 +38,10 @@ pub view Editor(level: Made) {
         <Icon name={if tool == :move { icons.move } else { icons.plus }}/>{tool_label(tool)}
       </button>
     }
-    <button disabled={not draft.can_undo} on.click={tools.undo()}>
+    <button disabled={not undoing.can_undo} on.click={tools.undo()}>
       <Icon name={icons.undo_2}/>"Undo"
     </button>
-    <button class="primary" disabled={not @faults.is_empty()} on.click={draft.play()}>
+    <button class="primary" disabled={not @faults.is_empty()} on.click={play()}>
       <Icon name={icons.play}/>"Play"
     </button>
   </div>
@@ -56,6 +60,18 @@ pub view Editor(level: Made) {
   <div class="settings">
     <Selection layout={level.layout}/>
     <Settings level={level}/>
-    <div class="made-bar"><Rewards level={level}/></div>
+    <div class="made-bar"><Rewards level={level} on.watch={watch(value)}/></div>
   </div>
+}
+
+fn play() {
+  level = draft.made else return
+  if not is_playable(level.layout) { return }
+  game.open(:custom(level, draft.id))
+  opening.close()
+}
+
+fn watch(solution: List<Dab>) {
+  play()
+  game.watch(solution)
 }

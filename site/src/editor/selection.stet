@@ -6,6 +6,7 @@ import ../rules/layout { Layout, MillSize, PlacedMill }
 import ../rules/mill { Spin }
 import ../rules/sketch { greatest_thickness, least_thickness }
 import ./draft
+import ./edits
 import ./tools
 
 pub view Selection(layout: Layout) {
@@ -46,7 +47,7 @@ view MillFields(layout: Layout, index: Int) {
   fn change(next: PlacedMill) {
     var changed = copy layout
     changed.mills[index] = next
-    draft.change(changed, :mill(index))
+    edits.change(changed, :mill(index))
   }
 
   mill = layout.mills.get(index) else return

@@ -2,18 +2,20 @@
 import ../rules/layout { Layout, Name }
 import ../rules/made { Made }
 import ./draft
+import ./edits
+import ./naming
 
 pub view Settings(level: Made) {
-  live is_misnamed = draft.typing is some(typing) and Name.of(typing.text.trim()) is none
+  live is_misnamed = naming.typing is some(typing) and Name.of(typing.text.trim()) is none
 
   <div class="fields">
     <label class="longer">
       "Name"
       <input
-        value={draft.typing?.text else "{level.name}"}
+        value={naming.typing?.text else "{level.name}"}
         aria-invalid={@is_misnamed}
-        on.input={draft.type_name(value)}
-        on.blur={draft.finish_typing()}
+        on.input={naming.type_name(value)}
+        on.blur={naming.finish()}
       />
     </label>
     <Choice
@@ -21,14 +23,14 @@ pub view Settings(level: Made) {
       least={1}
       most={6}
       chosen={level.layout.drops}
-      on.choose={draft.change(Layout { ..level.layout, drops: value }, draft.selected)}
+      on.choose={edits.change(Layout { ..level.layout, drops: value }, draft.selected)}
     />
     <Choice
       label="Seconds"
       least={20}
       most={90}
       chosen={level.layout.seconds}
-      on.choose={draft.change(Layout { ..level.layout, seconds: value }, draft.selected)}
+      on.choose={edits.change(Layout { ..level.layout, seconds: value }, draft.selected)}
     />
   </div>
   if @is_misnamed {

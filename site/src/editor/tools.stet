@@ -7,6 +7,8 @@ import ../rules/editing { Drag, Tool, can_remove, has_room, piece_at }
 import ../rules/layout { Layout, Piece, Spot, max_mills, max_outlines }
 import ../rules/sketch { Thickness }
 import ./draft
+import ./edits
+import ./undoing
 
 pub var tool = Tool.move
 pub var thickness: Thickness = 60
@@ -63,7 +65,7 @@ pub fn cancel() { @grip = :lifted }
 
 pub fn undo() {
   cancel()
-  draft.take_back()
+  undoing.undo()
 }
 
 pub fn remove(piece: Piece) {
@@ -71,7 +73,7 @@ pub fn remove(piece: Piece) {
   var layout = copy (draft.made?.layout else return)
   if not can_remove(layout, piece) { return }
   editing.remove(edit layout, piece)
-  draft.change(layout, none)
+  edits.change(layout, none)
 }
 
 fn begin(next: Grip) {
@@ -84,7 +86,7 @@ fn begin(next: Grip) {
 }
 
 fn finish() {
-  if preview() is some((layout, piece)) { draft.change(layout, piece) }
+  if preview() is some((layout, piece)) { edits.change(layout, piece) }
   @grip = :lifted
 }
 
@@ -152,7 +154,7 @@ fn mark(layout: Layout, here: Spot) {
   if @is_keyed { return finish() }
   if @grip is not :lifted { return }
   held = if @tool == :move { piece_at(layout, here) } else { none }
-  draft.change(layout, held)
+  edits.change(layout, held)
   if @tool != :move or held is not none { begin(:keyed(here)) }
 
   // A mill has no second end to mark.
