@@ -1,7 +1,9 @@
 import test_tabs { BrowserTab, css, wait }
 
 import ./maker { edit_ring, kept }
-import ./onlooker { copied_round, figure, goals_met, has_scent, level_stars, picture_color, scores, shows_hint }
+import ./onlooker {
+  copied_round, figure, goals_met, has_scent, level_stars, picture_color, scores, shows_hint,
+}
 import ./player { drag, draw_exit, draw_slip, pause_at_start, run_to_end }
 import ./rules/fixtures { exit, played, slip }
 import ./rules/levels { levels }

@@ -14,7 +14,10 @@ pub fn start_plain() -> Bool { start("My level", plain_field) }
 
 // Copies the level that's on the screen.
 pub fn start_copy() -> Bool {
-  if (draft.made else chosen.made) is some(original) { return start(original.name, original.layout) }
+  if (draft.made else chosen.made) is some(original) {
+    return start(original.name, original.layout)
+  }
+
   level = chosen.level()
   start(level.name, layout_of(level) else panic("{level.name} is outside the editor's limits"))
 }

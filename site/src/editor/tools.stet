@@ -1,8 +1,8 @@
 // Turns what the player does on the editor's field into edits.
 import widgets/toasts
 
-import ../cursor { after_arrow }
-import ../hand { is_down, place_of }
+import ../grip { Grip, is_down, place_of }
+import ../keyboard { Keyboard }
 import ../rules/editing { Drag, Tool, can_remove, has_room, piece_at }
 import ../rules/layout { Layout, Piece, Spot, max_mills, max_outlines }
 import ../rules/sketch { Thickness }
@@ -13,31 +13,29 @@ import ./undoing
 pub var tool = Tool.move
 pub var thickness: Thickness = 60
 
-// Only the pointer or the keys that began a drag can carry it on.
-type Grip =
-  | lifted
-  | pressed(pointer: Int, at: Spot)
-  | dragging(pointer: Int, drag: Drag)
-  | keyed(from: Spot)
-
-var grip = Grip.lifted
-
-// The keyboard's cursor only shows once a key has been used.
-pub var place: Spot? = none
-pub live is_keyed = @grip is :keyed(_)
+// These steps are finer than a round's, since a piece may have to be placed exactly.
+const keys = Keyboard { step: 10, fine_step: 1, can_delete: true }
 
 // A tap that slips by less than this only selects a piece, and so can't cost a level its solution.
 const shortest_drag = 8
 
-live drag: Drag? = match @grip {
-  :lifted => none
+// A drag is a pointer's or the keys'. Unlike in a round, neither can begin while the other has one.
+var held: Grip<Drag> = :lifted
+var keyed_from: Spot? = none
+
+pub live is_keyed = @keyed_from is not none
+
+// The keyboard's cursor only shows once a key has been used.
+pub var place: Spot? = none
+
+live drag: Drag? = match @held {
   :pressed(_, at) => Drag(@tool, at, @thickness)
   :dragging(_, it) => it
-  :keyed(from) => {
+  :lifted => @keyed_from.map(from => {
     var straight = Drag(@tool, from, @thickness)
     straight.extend(@place else from)
     straight
-  }
+  })
 }
 
 // The layout and its selected piece, as they'd be if the drag ended now.
@@ -61,7 +59,10 @@ pub fn choose(next: Tool) {
 
 pub fn set_thickness(next: Thickness) { @thickness = next }
 
-pub fn cancel() { @grip = :lifted }
+pub fn cancel() {
+  @held = :lifted
+  @keyed_from = none
+}
 
 pub fn undo() {
   cancel()
@@ -76,71 +77,59 @@ pub fn remove(piece: Piece) {
   edits.change(layout, none)
 }
 
-fn begin(next: Grip) {
-  if has_room(draft.made?.layout else return, @tool) {
-    @grip = next
-  } else {
-    most = if @tool == :mill { max_mills } else { max_outlines }
-    toasts.show("A level has at most {most} {@tool.name}s.")
-  }
+// Says why, if the level has no room for what the tool would add.
+fn check_room() -> Bool {
+  if has_room(draft.made?.layout else return false, @tool) { return true }
+  most = if @tool == :mill { max_mills } else { max_outlines }
+  toasts.show("A level has at most {most} {@tool.name}s.")
+  false
 }
 
 fn finish() {
   if preview() is some((layout, piece)) { edits.change(layout, piece) }
-  @grip = :lifted
-}
-
-fn is_held_by(event: PointerEvent) -> Bool {
-  match @grip {
-    :pressed(pointer, _) | :dragging(pointer, _) => pointer == event.id
-    else => false
-  }
+  cancel()
 }
 
 pub fn press(event: PointerEvent) {
   // If this pointer has the grip already, its release was never reported.
   lift(event)
-  if event.button == 0 and @grip is :lifted and Spot.of(place_of(event)) is some(at) {
+  if @held.can_press(event) and not @is_keyed and Spot.of(place_of(event)) is some(at) {
     @place = none
-    begin(:pressed(event.id, at))
+    if check_room() { @held = :pressed(event.id, at) }
   }
 }
 
 pub fn move(event: PointerEvent) {
-  if not is_held_by(event) { return }
-  if not is_down(event) { return finish() }
+  if not @held.is_held_by(event) { return }
+  if not is_down(event) { return lift(event) }
   target = place_of(event)
-  if @grip is :pressed(pointer, at) and at.distance(target) >= shortest_drag {
-    @grip = :dragging(pointer, Drag(@tool, at, @thickness))
+  if @held.start_of_drag(target, shortest_drag) is some(start) {
+    @held = :dragging(event.id, Drag(@tool, start, @thickness))
   }
 
-  if edit @grip is :dragging(_, it) { it.extend(target) }
+  if edit @held is :dragging(_, it) { it.extend(target) }
 }
 
+// Nothing changes until the drag ends, so it's lifting that makes the edit.
 pub fn lift(event: PointerEvent) {
-  if is_held_by(event) { finish() }
+  if @held.is_held_by(event) { finish() }
 }
 
-// The browser has taken the touch, as for a call.
+// The browser has taken the touch, as for a call, so the drag comes to nothing.
 pub fn interrupt(event: PointerEvent) {
-  if is_held_by(event) { cancel() }
+  if @held.is_held_by(event) { cancel() }
 }
 
 pub fn press_key(event: KeyEvent, is_turned: Bool) {
-  if event.ctrl or event.alt or event.meta { return }
   layout = draft.made?.layout else return
   here = @place else layout.mills[0].center
-  match event.key {
-    "Enter" | " " => if not event.repeat { mark(layout, here) }
-    "Escape" => cancel()
-    "Delete" | "Backspace" => if not event.repeat and doomed(layout) is some(piece) {
-      remove(piece)
-    }
-    else =>
-      @place = after_arrow(here, event.key, if event.shift { 1 } else { 10 }, is_turned) else return
+  order = keys.read(event, here, is_turned) else return
+  match order {
+    :mark => mark(layout, here)
+    :cancel => cancel()
+    :move_to(next) => @place = next
+    :delete => if doomed(layout) is some(piece) { remove(piece) }
   }
-
-  event.prevent_default()
 }
 
 // Delete removes the piece under the cursor, or the selected one if that's being carried or was
@@ -152,10 +141,10 @@ fn doomed(layout: Layout) -> Piece? {
 fn mark(layout: Layout, here: Spot) {
   @place = here
   if @is_keyed { return finish() }
-  if @grip is not :lifted { return }
-  held = if @tool == :move { piece_at(layout, here) } else { none }
-  edits.change(layout, held)
-  if @tool != :move or held is not none { begin(:keyed(here)) }
+  if @held is not :lifted { return }
+  piece = if @tool == :move { piece_at(layout, here) } else { none }
+  edits.change(layout, piece)
+  if (@tool != :move or piece is not none) and check_room() { @keyed_from = here }
 
   // A mill has no second end to mark.
   if @tool == :mill { finish() }
