@@ -10,6 +10,7 @@ import ./draw/camera { camera_for, sharpen }
 import ./draw/guides
 import ./draw/haze { Haze }
 import ./draw/marks
+import ./draw/scenery
 import ./game
 import ./hand
 import ./still { keep_painted }
@@ -22,7 +23,7 @@ pub view Field() {
       id="scenery"
       aria-hidden="true"
       key={chosen.openings}
-      on.mount={keep_painted(element, :scenery)}
+      on.mount={keep_painted(element, pen => scenery.draw(pen, game.round.level))}
     ></canvas>
     <canvas
       id="ants"

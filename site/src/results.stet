@@ -18,7 +18,7 @@ pub view TrailPicture() {
       id="trails"
       role="img"
       aria-label="The trail that each ant left"
-      on.mount={keep_painted(element, :trails)}
+      on.mount={keep_painted(element, pen => trails.draw(pen, game.round, game.tracks))}
     ></canvas>
   </div>
 }

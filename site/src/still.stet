@@ -1,27 +1,22 @@
-// Canvases that are painted once, and again only if their size changes or the browser wipes them.
+// Canvases that aren't redrawn at every frame. `draw` is given a pen in the field's units.
 import browser
 
+import ./draw/brush { Pen }
 import ./draw/camera { camera_for, sharpen }
-import ./draw/scenery
-import ./draw/trails
-import ./editor/draft
-import ./game
 
-pub type Subject = scenery | trails | draft
-
-pub fn keep_painted(canvas: HTMLCanvasElement, subject: Subject) {
+// A canvas is wiped when its size changes, and when the browser resets its graphics.
+pub fn keep_painted(canvas: HTMLCanvasElement, draw: later nonblocking fn(Pen)) {
   // An observer is told of the first size too.
-  ResizeObserver(_ => paint(canvas, subject)).observe(canvas)
-  canvas.on_contextrestored(_ => paint(canvas, subject))
+  ResizeObserver(_ => {
+    sharpen(canvas)
+    paint(canvas, draw)
+  }).observe(canvas)
+
+  canvas.on_contextrestored(_ => paint(canvas, draw))
 }
 
-fn paint(canvas: HTMLCanvasElement, subject: Subject) {
+pub fn paint(canvas: HTMLCanvasElement, draw: fn(Pen)) {
   pen = canvas.get_context("2d") else return
-  sharpen(canvas)
   camera_for(canvas).aim(pen)
-  match subject {
-    :scenery => scenery.draw(pen, game.round.level)
-    :trails => trails.draw(pen, game.round, game.tracks)
-    :draft => if draft.made is some(made) { scenery.draw(pen, made.level()) }
-  }
+  draw(pen)
 }

@@ -1,12 +1,15 @@
 // The field in the editor: the scenery, under a canvas that has the mills and the editor's marks.
 import browser
 
-import ../draw/camera { camera_for, sharpen }
+import ../draw/brush { Pen }
+import ../draw/camera { camera_for }
 import ../draw/marks
 import ../draw/pieces
+import ../draw/scenery
 import ../rules/faults { faults_of }
 import ../rules/layout { Layout }
-import ../still { keep_painted }
+import ../still { keep_painted, paint }
+import ./draft
 import ./tools
 
 live preview = tools.preview()
@@ -16,7 +19,7 @@ pub view Plan(layout: Layout) {
     restart on @preview, tools.place
 
     await next_draw()
-    paint(document.element("canvas#plan"))
+    paint(document.element("canvas#plan"), draw_marks)
   }
 
   <div class="field">
@@ -24,7 +27,7 @@ pub view Plan(layout: Layout) {
       id="scenery"
       aria-hidden="true"
       key={(layout.nest, copy layout.roots, copy layout.puddles, layout.seed)}
-      on.mount={keep_painted(element, :draft)}
+      on.mount={keep_painted(element, draw_scenery)}
     ></canvas>
     <canvas
       id="plan"
@@ -33,7 +36,7 @@ pub view Plan(layout: Layout) {
       tabindex="0"
       on.keydown={tools.press_key(event, camera_for(document.element("canvas#plan")).is_turned())}
       on.blur={tools.cancel()}
-      on.mount={keep_fresh(element)}
+      on.mount={keep_painted(element, draw_marks)}
       on.pointerdown={tools.press(event)}
       on.pointermove={tools.move(event)}
       on.pointerup={tools.lift(event)}
@@ -42,23 +45,14 @@ pub view Plan(layout: Layout) {
   </div>
 }
 
-// A canvas is wiped when its size changes, and when the browser resets its graphics.
-fn keep_fresh(canvas: HTMLCanvasElement) {
-  ResizeObserver(_ => {
-    sharpen(canvas)
-    paint(canvas)
-  }).observe(canvas)
-
-  canvas.on_contextrestored(_ => paint(canvas))
+fn draw_scenery(pen: Pen) {
+  if draft.made is some(made) { scenery.draw(pen, made.level()) }
 }
 
-fn paint(canvas: HTMLCanvasElement) {
-  pen = canvas.get_context("2d") else return
+fn draw_marks(pen: Pen) {
   (shown, selected) = @preview else return
-  camera = camera_for(canvas)
-  camera.aim(pen)
   if selected is some(piece) { pieces.draw_selection(pen, shown, piece) }
-  pieces.draw_mills(pen, camera, shown)
+  pieces.draw_mills(pen, camera_for(pen.canvas), shown)
   for fault in faults_of(shown) { pieces.draw_fault(pen, shown, fault.piece) }
   if tools.place is some(place) { marks.draw_cursor(pen, place, none) }
 }
