@@ -18,8 +18,7 @@ p span { margin-right: 0.2em; color: var(--muted-foreground) }
 .levels button:hover { background: #332a21 }
 .levels button[aria-current=true] { background: #3d2c17; box-shadow: inset 0 0 0 1.5px var(--amber) }
 
-small { color: #54493f; font-size: 0.55rem }
-small b { color: var(--amber); font-weight: inherit }
+small { font-size: 0.55rem }
 
 @media (orientation: portrait), (max-width: 600px), (max-height: 560px) {
   nav { gap: 0.2rem }

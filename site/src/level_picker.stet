@@ -6,6 +6,7 @@ import ./game
 import ./my_levels
 import ./rules/levels { LevelIndex, levels }
 import ./saved
+import ./star_row { StarRow }
 
 pub view LevelPicker() {
   <nav aria-label="Levels">
@@ -28,7 +29,7 @@ pub view LevelPicker() {
           on.click={open_level(index)}
         >
           "{index + 1}"
-          <small><b>{"★".repeat(stars)}</b>{"★".repeat(3 - stars)}</small>
+          <small><StarRow earned={stars}/></small>
         </button>
       }
     </div>

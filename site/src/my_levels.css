@@ -7,5 +7,4 @@ li { flex-wrap: wrap }
 .about { flex: 1 1 11rem; min-width: 0; overflow-wrap: anywhere }
 .actions { display: flex; flex: none; gap: 0.3rem }
 
-.stars { margin-right: 0.5em; color: #54493f }
-.stars b { color: var(--amber); font-weight: inherit }
+.stars { margin-right: 0.5em }

@@ -9,6 +9,7 @@ import ./rules/faults { is_playable }
 import ./rules/made { Made }
 import ./rules/shelf { LevelId, capacity }
 import ./saved
+import ./star_row { StarRow }
 
 pub var is_open = false
 
@@ -60,7 +61,7 @@ view Row(id: LevelId, level: Made) {
       <strong>{level.name}</strong>
       <small>
         <span class="stars" role="img" aria-label="{level.best.stars} of 3 stars">
-          <b>{"★".repeat(level.best.stars)}</b>{"★".repeat(3 - level.best.stars)}
+          <StarRow earned={level.best.stars}/>
         </span>
         <span class="standing">
           {@standing}
