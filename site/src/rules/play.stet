@@ -11,8 +11,10 @@ pub type Play {
   // In a replay, this draws the strokes in place of the player.
   pub readonly script: List<Dab>? = none,
   // A stroke's scent can't just be rubbed out, since ants may have followed it, and the replay
-  // would then go another way. So each stroke has a run here in which it was never drawn. Only the
-  // last keeps up with the clock, and the others catch up when they become the last.
+  // would then go another way. So each stroke has a run here in which it was never drawn. The last
+  // keeps up with the clock so that it's ready to take over, and taking back a round's only stroke
+  // has no ticks to make up. Keeping them all up would slow every frame, so the others wait, and
+  // catch up when they become the last.
   fallbacks: List<Run> = [],
 }
   claim @fallbacks.size == if @script is none { strokes_in(@run.round.dabs) } else { 0 }
@@ -102,6 +104,7 @@ pub fn Play.begin_stroke(edit self, place: Point) -> Bool {
 pub fn Play.extend_stroke(edit self, target: Point) { @run.round.extend_stroke(target) }
 
 pub fn Play.can_take_back(self) -> Bool {
+  // An ended round stays ended, and a replay can't be tampered with. Nothing else is refused.
   claim result == (@script is none and not @run.round.is_over() and @run.round.dabs.size > 0)
 
   not @run.round.is_over() and not @fallbacks.is_empty()
@@ -117,9 +120,6 @@ pub fn Play.take_back(edit self) -> Bool {
   claim if result {
     @run.round.drops_left() == before.drops_left() + 1 and lacks_latest_stroke(@run.round, before)
   }
-
-  // An ended round stays ended, and a replay can't be tampered with.
-  claim if before.is_over() or old @script is not none { not result }
 
   if not @can_take_back() { return false }
   @run = @fallbacks.pop() else never
