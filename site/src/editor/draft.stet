@@ -11,14 +11,8 @@ pub var id: LevelId? = none
 pub live made: Made? = if @id is some(id) { saved.my_levels.levels.get(id) } else { none }
 pub live is_open = @made is not none
 
-// Each level as this tab left it.
-var last_seen = Map<LevelId, Made>()
-
 // Once another tab has edited the level, Undo would erase its work, and the piece may have gone.
-pub live is_current = @id is some(id)
-  and @made is some(level)
-  and @last_seen.get(id) is some(seen)
-  and seen.is_same_level(level)
+pub live is_current = @id is some(id) and @made is some(level) and history.is_current(id, level)
 
 var picked: Piece? = none
 
@@ -37,13 +31,12 @@ pub fn show(id: LevelId?) {
 pub fn accept_other_tabs() {
   (some(open_id), some(level)) = (@id, @made) else return
   if @is_current { return }
-  history.forget(open_id)
-  @last_seen[open_id] = level
+  history.start_afresh(open_id, level)
   @picked = none
 }
 
 pub fn save(version: Made) {
   open_id = @id else return
   saved.revise(open_id, version)
-  @last_seen[open_id] = version
+  history.set_latest(open_id, version)
 }
