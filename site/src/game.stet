@@ -2,6 +2,7 @@
 import ./chosen { Choice }
 import ./clock
 import ./editor/opening
+import ./rules/geometry { Point }
 import ./rules/play { Play }
 import ./rules/recording { is_early }
 import ./rules/stroke { Dab }
@@ -74,18 +75,33 @@ fn skip_ahead() {
   }
 }
 
-fn tick() { change(it => it.advance()) }
-
-// Every move in a round is made here, since it isn't only a tick that can end one. The ants may all
-// be home before the first stroke, or would be by now without one that's taken back.
-pub fn change<R: Owned>(make_move: pure fn(edit Play) -> R) -> R {
-  was_over = @round.is_over()
-  result = make_move(edit @play)
-  if @round.is_over() and not was_over { finish() }
-  result
+fn tick() {
+  if @round.is_over() { return }
+  @play.advance()
+  finish_if_over()
 }
 
-fn finish() {
+// These three are for strokes.stet, which sees to it that only a stroke's owner carries it on.
+pub fn begin_stroke(place: Point) -> Bool {
+  if not @play.begin_stroke(place) { return false }
+
+  // On a made level, the ants may all be home before the first stroke.
+  finish_if_over()
+  true
+}
+
+pub fn extend_stroke(target: Point) { @play.extend_stroke(target) }
+
+pub fn take_back() -> Bool {
+  if not @play.take_back() { return false }
+
+  // Without that stroke, the ants may all be home by now, or the mill due to be set up again.
+  finish_if_over()
+  true
+}
+
+fn finish_if_over() {
+  if not @round.is_over() { return }
   if not @round.has_begun() {
     // A mill drifts if it's left for long enough, so one that nobody has touched is set up again.
     // The player didn't ask for that, so it's no new attempt: Pause, Fast and the cursor stay.

@@ -18,13 +18,13 @@ fn latest() -> Stroke {
 pub fn is_latest(stroke: Stroke) -> Bool { stroke == latest() }
 
 pub fn begin(place: Point) -> Stroke? {
-  if game.change(play => play.begin_stroke(place)) { latest() } else { none }
+  if game.begin_stroke(place) { latest() } else { none }
 }
 
 pub fn extend(stroke: Stroke, target: Point) {
-  if is_latest(stroke) { game.change(play => play.extend_stroke(target)) }
+  if is_latest(stroke) { game.extend_stroke(target) }
 }
 
 pub fn take_back() {
-  if game.change(play => play.take_back()) { @take_backs += 1 }
+  if game.take_back() { @take_backs += 1 }
 }
