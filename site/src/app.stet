@@ -11,14 +11,14 @@ import ./level_picker { LevelPicker }
 import ./my_levels { MyLevels }
 import ./notes { Notes }
 import ./results { Results, TrailPicture }
-import ./rules/shelf
+import ./rules/shelf { Shelf }
 import ./scoreboard { Scoreboard }
 import ./sound { SoundSwitch }
 import ./stored
 
 // Nothing is erased but what `erased_by_delete` gives, which is proved to change no other level.
 claim before stored.erase_level(id) {
-  any shelf.erased_by_delete returned ids { ids.has(id) }
+  any Shelf.erased_by_delete returned ids { ids.has(id) }
 }
 
 view Page() {

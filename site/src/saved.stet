@@ -5,7 +5,7 @@ import ./rules/made { Made }
 import ./rules/outcome { Outcome }
 import ./rules/progress { Best }
 import ./rules/round { Round }
-import ./rules/shelf { LevelId, Shelf, erased_by_delete, spread }
+import ./rules/shelf { LevelId, Shelf, spread }
 import ./stored
 
 pub fn best(level: Level) -> Best { stored.progress.best(level.name) }
@@ -32,7 +32,7 @@ pub fn revise(id: LevelId, version: Made) { change(it => it.revise(id, version))
 
 pub fn delete(id: LevelId) {
   stored.read_levels_again()
-  for erased in erased_by_delete(stored.levels, id) { stored.erase_level(erased) }
+  for erased in @my_levels.erased_by_delete(stored.levels, id) { stored.erase_level(erased) }
 }
 
 fn change<R: Owned>(make_change: pure fn(edit Shelf) -> R) -> R {

@@ -93,8 +93,8 @@ pub fn Shelf.turned_away(self, saved: Map<LevelId, Made>) -> List<LevelId> {
 
 // The numbers to erase from what's saved, to delete one level. Any that was turned away goes first,
 // or it would come up in this one's place.
-pub fn erased_by_delete(saved: Map<LevelId, Made>, id: LevelId) -> List<LevelId> {
-  Shelf.gather(saved).turned_away(saved) + [id]
+pub fn Shelf.erased_by_delete(self, saved: Map<LevelId, Made>, id: LevelId) -> List<LevelId> {
+  @turned_away(saved) + [id]
 }
 
 // Once those are erased, "My levels" has lost that level, and no other has gone, come or changed.
@@ -107,7 +107,8 @@ pub proof fn delete_changes_no_other(
 ) {
   require identical(before, Shelf.gather(saved)), identical(after, Shelf.gather(left))
   require every other: LevelId {
-    left.get(other) == if erased_by_delete(saved, id).has(other) { none } else { saved.get(other) }
+    left.get(other)
+      == if before.erased_by_delete(saved, id).has(other) { none } else { saved.get(other) }
   }
 
   claim not after.levels.has(id) and after.differs_only_at(id, before)

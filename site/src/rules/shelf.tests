@@ -21,7 +21,7 @@ test "a link adds its level once, and a full shelf takes nothing until a level i
   var shelf = ring_copies(20)
   expect shelf.add(sent) is none and shelf.receive(sent) is none and shelf == ring_copies(20)
   var saved = copy shelf.levels
-  for id in erased_by_delete(shelf.levels, 7) { _ = saved.swap_remove(id) }
+  for id in shelf.erased_by_delete(shelf.levels, 7) { _ = saved.swap_remove(id) }
   shelf = Shelf.gather(saved)
   expect shelf.receive(sent) == 20 and shelf.receive(sent) == 20 and shelf.levels.size == 20
   expect shelf.receive(Made { ..sent, name: "Another" }) is none
@@ -39,8 +39,10 @@ test "a Delete also erases what was turned away, so that none comes up in the le
   sent = Made { ..won_ring(), is_received: true }
   var saved = copy ring_copies(19).levels
   for (id, level) in [(30, sent), (31, sent), (32, won_ring())] { saved[id] = level }
-  expect erased_by_delete(saved, 7) == [31, 32, 7] and erased_by_delete(saved, 30) == [31, 32, 30]
-  expect erased_by_delete(ring_copies(3).levels, 1) == [1]
+  shelf = Shelf.gather(saved)
+  expect shelf.erased_by_delete(saved, 7) == [31, 32, 7]
+  expect shelf.erased_by_delete(saved, 30) == [31, 32, 30]
+  expect shelf.erased_by_delete(shelf.levels, 7) == [7]
 }
 
 test "a level is numbered after those that are there, even if the clock has gone back" {
