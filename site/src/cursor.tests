@@ -32,6 +32,17 @@ test "Shift moves the cursor finely, and the keys' stroke is laid where it was m
   expect dabs.size == 26 and (dabs[0].place, dabs[25].place) == (point(318, 301), point(518, 273))
 }
 
+test "README.md's first round wins, from a page that has been left running" {
+  set_time_limit(120s)
+  tab = open_game()
+  wait(7s)
+  while not tab.is_focused(css("#ants")) { tab.press("tab") }
+  press_keys(tab, [("up", 6), ("shift+up", 3), ("shift+left", 4), ("enter", 1)])
+  press_keys(tab, [("right", 14), ("up", 2), ("enter", 1)])
+  run_to_end(tab)
+  expect tab.texts(css("h2")) == ["All 150 ants are home!"] and goals_met(tab) == 3
+}
+
 test "a stroke that's canceled, or that ends where it starts, costs nothing" {
   tab = open_game()
   press_keys(tab, [("enter", 3), ("right", 3), ("escape", 1), ("down", 3), ("enter", 1)])
