@@ -3,6 +3,7 @@ import widgets/toasts
 
 import ./advice { Advice }
 import ./controls { Controls }
+import ./earlier_saves
 import ./editor/draft
 import ./editor/editor { Editor }
 import ./field { Field }
@@ -20,6 +21,8 @@ import ./stored
 claim before stored.erase_level(id) {
   any Shelf.erased_by_delete returned ids { ids.has(id) }
 }
+
+claim never uses earlier_saves.remove except [stored.erase_level]
 
 view Page() {
   <main
